@@ -1,0 +1,21 @@
+# Notes
+
+## Open questions
+1. **Which comes first: a team's own spend commitment, or another team's spare reservation?**
+   "Narrowest first" says the reservation. "A team's own commitment covers its eligible usage
+   before anyone else's" says the team's own, if it means anyone else's *commitment*. The team's own
+   goes first here. That keeps the sentence true however it's read, and no team pays to borrow while
+   its own commitment sits idle. Narrowest first then holds among a team's own commitments, and again
+   among those that are lent. The company's bill can be higher than with the other order.
+2. **What does a borrower pay?** The spec doesn't say. Here it pays the fee for the part that it
+   used, and keeps the saving. The purchaser is relieved of that much waste, and makes no profit.
+3. **Who borrows when there isn't enough, and who lends when there's too much?** Here everyone does,
+   in proportion, so that no team gains by its name or its place in a file.
+
+## Rules that must always hold
+1. No usage is discounted twice.
+2. What a commitment doesn't use in an hour is lost. It never covers another hour.
+3. My team's commitment covers my team's usage before it's lent, and before we borrow.
+4. A commitment covers only what it was bought for, and the narrowest is used first.
+5. The teams' charges add up to the whole bill, to the cent.
+6. My team never pays more than list price for its usage, and carries only its own waste.
