@@ -1,11 +1,13 @@
 // Decides which commitments meet which usage in an hour, and in what order.
 import ./coverage { Kind, Source }
 import ./pools { Market, Pool }
+import ./shares { Nanos, split }
 
 // Applies the hour's commitments. Each team uses its own before any are lent, and within each of
 // those two stages the narrowest go first.
 pub fn apply(edit market: Market) {
   run_round(edit market, :reservation, :own)
+  spend_beyond_reservations(edit market)
   run_round(edit market, :spend, :own)
   run_round(edit market, :reservation, :borrowed)
   run_round(edit market, :spend, :borrowed)
@@ -13,6 +15,27 @@ pub fn apply(edit market: Market) {
 
 fn run_round(edit market: Market, kind: Kind, source: Source) {
   for _, pool in find_pools(market, kind, source) { market.share(pool, market.wants(pool)) }
+}
+
+// Puts each team's spend commitments first to the usage that no spare reservation would reach.
+// Otherwise they could crowd out a reservation, while other usage went at list price.
+fn spend_beyond_reservations(edit market: Market) {
+  wants = beyond_reservations(market)
+  for _, pool in find_pools(market, :spend, :own) {
+    market.share(pool, pool.demands.map(at => wants[at]))
+  }
+}
+
+// Returns the list cost that each demand would have left if the spare reservations were lent now.
+fn beyond_reservations(market: Market) -> List<Nanos> {
+  var left: List<Nanos> = market.demands.map(demand => demand.uncovered())
+  for _, pool in find_pools(market, :reservation, :borrowed) {
+    wants = market.wants(pool)
+    loans = split(min(market.spares(pool).sum(), wants.sum()), wants)
+    for k, at in pool.demands { left[at] -= market.demands[at].worth(:reservation, loans[k]) }
+  }
+
+  left
 }
 
 // What the members of a pool have in common. A field is none if it doesn't matter in the round.

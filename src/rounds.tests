@@ -50,3 +50,13 @@ test "a team doesn't borrow while its own commitment is idle" {
   market = applied([reservation(ads, general, 100), spend(web, 100)], [usage(web, general, 130)])
   expect market.uses() == [(0, 30), (100, 0)]
 }
+
+test "a spend commitment goes first where no spare reservation reaches" {
+  market = applied(
+    [reservation(ads, general, 60), spend(web, 140)],
+    [usage(web, general, 100), usage(web, compute, 100)],
+  )
+
+  expect market.uses() == [(0, 60), (140, 0)]
+  expect market.demands.map(demand => demand.uncovered()) == [0, 0]
+}
