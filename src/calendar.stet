@@ -1,0 +1,40 @@
+// Billing hours, and spans of them.
+import time
+
+const seconds_per_hour = 3600
+
+// The hours of the years 0 to 9999, counted from the start of 1970.
+pub type HourNumber = Int where -17_268_672 <= it <= 70_389_527
+
+// An hour of UTC, written as the moment when it starts.
+pub data Hour { number: HourNumber }
+
+pub Hour is Ordered
+
+pub Hour is Shown, FromText {
+  misfit = "must be the start of an hour in UTC, such as 2026-12-01T09:00:00Z"
+
+  fn text(self) -> Text {
+    "{time.Timestamp.of(Moment.from_seconds(@number * seconds_per_hour))}"
+  }
+
+  fn read(text: Str) -> Hour? {
+    moment = try time.parse(text)
+    if moment != moment.round_down(1h) { return none }
+    Hour { number: try HourNumber.of(moment.seconds() / seconds_per_hour) }
+  }
+}
+
+// The hours from `start` up to `end`, which isn't one of them.
+pub data Period { start: Hour, end: Hour } where start.number < end.number
+
+// Returns none unless `end` is after `start`.
+pub fn Period.of(start: Hour, end: Hour) -> Period? {
+  if start.number < end.number { Period { start, end } } else { none }
+}
+
+pub fn Period.has(self, hour: Hour) -> Bool { @start.number <= hour.number < @end.number }
+
+pub fn Period.hours_shared_with(self, other: Period) -> Size {
+  max(0, min(@end.number, other.end.number) - max(@start.number, other.start.number))
+}

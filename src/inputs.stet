@@ -1,0 +1,49 @@
+// What an analyst supplies, and why some of it may be refused.
+import ./calendar { Hour, Period }
+
+// Names are compared exactly.
+pub type Name = Text where not it.is_empty(), "can't be blank"
+
+pub type Number = Decimal(9)
+pub type Amount = Number where it >= 0, "can't be negative"
+pub type Positive = Number where it > 0, "must be more than 0"
+pub type Percent = Number where 0 <= it < 100, "must be at least 0 and less than 100"
+pub type Count = Int where it >= 1, "must be at least 1"
+
+pub data Machine { region: Name, family: Name, size: Name }
+
+// `units` compares the sizes of a family: a machine of 8 units is worth two of 4.
+pub data Price { machine: Machine, units: Positive, hourly_price: Amount }
+
+// `quantity` is how many machines ran for the hour, so one that ran for half of it is 0.5.
+pub data Usage { hour: Hour, team: Name, machine: Machine, quantity: Amount }
+
+// `team` pays `hourly_fee` for every hour of `term`, used or not.
+pub data Commitment { id: Name, team: Name, term: Period, hourly_fee: Amount, benefit: Benefit }
+
+pub type Benefit =
+  | reservation(machine: Machine, count: Count)  // Any sizes of that family, in that region.
+  | spend(discount: Percent)                     // Any usage, at this much below list price.
+
+pub type Problem =
+  | no_price(Machine)
+  | repeated_price(Machine)
+  | repeated_commitment(id: Text)
+  | outside_period
+  | too_large
+
+pub Machine is Shown {
+  fn text(self) -> Text { "{@family} {@size} in {@region}" }
+}
+
+pub Problem is Shown {
+  fn text(self) -> Text {
+    match self {
+      :no_price(machine) => "there's no price for {machine}"
+      :repeated_price(machine) => "{machine} already has a price"
+      :repeated_commitment(id) => "there's already a commitment called {id}"
+      :outside_period => "the hour is outside the billing period"
+      :too_large => "this takes a total past 9.2 billion, which is too large to count exactly"
+    }
+  }
+}
