@@ -1,0 +1,130 @@
+import ./inputs { Amount, Benefit, Machine, Percent, Price }
+import ./statements { Charge }
+
+fn m5(size: Str) -> Machine { Machine { region: "west", family: "m5", size } }
+
+fn hours(start: u8, end: u8) -> Period {
+  Period { start: Hour { number: start }, end: Hour { number: end } }
+}
+
+fn ledger_for(period: Period) -> Ledger {
+  var prices = PriceList.new()
+  prices.add(Price { machine: m5("large"), units: 4, hourly_price: 1 })
+  prices.add(Price { machine: m5("xlarge"), units: 8, hourly_price: 2 })
+  prices.add(Price { machine: m5("trial"), units: 4, hourly_price: 0 })
+  Ledger.new(period, prices)
+}
+
+// Adds a commitment that's named after its team.
+fn Ledger.buy(edit self, team: Str, term: Period, hourly_fee: Amount, benefit: Benefit) {
+  @add_commitment(Commitment { id: team, team, term, hourly_fee, benefit })
+}
+
+fn Ledger.run(edit self, hour: u8, team: Str, size: Str, quantity: Amount) {
+  @add_usage(Usage { hour: Hour { number: hour }, team, machine: m5(size), quantity })
+}
+
+// Returns a line for each team: on demand + own + borrowed + wasted = cost, and borrowed savings.
+fn Ledger.lines(self) -> List<Text> {
+  @statement().teams.map(row => {
+    Charge { on_demand, own, borrowed, wasted, cost, borrowed_savings, .. } = row.charge
+    "{row.team} {on_demand} + {own} + {borrowed} + {wasted} = {cost}, saved {borrowed_savings}"
+  })
+}
+
+test "a reservation covers other sizes, and its remainder is lent and then wasted" {
+  var ledger = ledger_for(hours(0, 1))
+  ledger.buy("web", hours(0, 9), 4.80, :reservation(m5("xlarge"), 4))
+  ledger.run(0, "web", "large", 3)
+  ledger.run(0, "ads", "xlarge", 2)
+  expect ledger.lines() == [
+    "ads 0.00 + 0.00 + 2.40 + 0.00 = 2.40, saved 1.60",
+    "web 0.00 + 1.80 + 0.00 + 0.60 = 2.40, saved 0.00",
+  ]
+  expect ledger.statement().bill == 4.80
+}
+
+test "a spend of 3 at 25% off covers 4 at list price" {
+  var ledger = ledger_for(hours(0, 1))
+  ledger.buy("web", hours(0, 1), 3, :spend(25))
+  ledger.run(0, "web", "large", 5)
+  expect ledger.lines() == ["web 1.00 + 3.00 + 0.00 + 0.00 = 4.00, saved 0.00"]
+}
+
+test "an idle hour's commitment is wasted, and doesn't help a busy one" {
+  var ledger = ledger_for(hours(0, 3))
+  ledger.buy("web", hours(0, 9), 0.50, each(Benefit.spend(50), Benefit.reservation(m5("large"), 1)))
+  ledger.run(0, "web", "large", 0.5)
+  ledger.run(2, "web", "large", 3)
+  expect ledger.lines() == ["web 2.00 + 0.75 + 0.00 + 0.75 = 3.50, saved 0.00"]
+}
+
+test "a commitment applies from its start, and not at its end" {
+  var ledger = ledger_for(hours(0, 4))
+  ledger.buy("web", hours(1, 3), 0.50, :spend(50))
+  for hour in 0..4 { ledger.run(u8(hour), "web", "large", 1) }
+  expect ledger.lines() == ["web 2.00 + 1.00 + 0.00 + 0.00 = 3.00, saved 0.00"]
+}
+
+test "a dollar among three teams is still a dollar" {
+  var ledger = ledger_for(hours(0, 1))
+  ledger.buy("a", hours(0, 1), 1, :reservation(m5("large"), 3))
+  for team in ["c", "a", "b"] { ledger.run(0, team, "large", 1) }
+  expect ledger.statement().teams.map(row => "{row.charge.cost}").sorted()
+    == ["0.33", "0.33", "0.34"]
+  expect ledger.statement().bill == 1
+}
+
+test "the purchaser carries what a commitment costs above list price" {
+  var ledger = ledger_for(hours(0, 1))
+  ledger.buy("web", hours(0, 1), 1.25, :reservation(m5("large"), 1))
+  ledger.run(0, "ads", "large", 1)
+  expect ledger.lines() == [
+    "ads 0.00 + 0.00 + 1.00 + 0.00 = 1.00, saved 0.00",
+    "web 0.00 + 0.00 + 0.00 + 0.25 = 0.25, saved 0.00",
+  ]
+}
+
+test "free usage takes none of a reservation" {
+  var ledger = ledger_for(hours(0, 1))
+  ledger.buy("web", hours(0, 1), 0.60, :reservation(m5("large"), 1))
+  ledger.run(0, "web", "trial", 1)
+  ledger.run(0, "ads", "large", 1)
+  expect ledger.statement().bill == 0.60
+}
+
+test "a commitment from another period needs no price, and lists no team" {
+  var ledger = ledger_for(hours(5, 6))
+  ledger.buy("web", hours(0, 5), 1, :reservation(m5("retired"), 1))
+  expect ledger.statement() == Statement { teams: [], bill: 0 }
+}
+
+test "what's refused leaves no trace" {
+  var ledger = ledger_for(hours(0, 2))
+  ledger.buy("web", hours(0, 2), 1, :spend(50))
+  before = ledger.statement()
+
+  expect ledger.buy("web", hours(0, 2), 1, :spend(50)) fails :repeated_commitment(_)
+  expect ledger.buy("ads", hours(0, 2), 1, :reservation(m5("huge"), 1)) fails :no_price(_)
+  expect ledger.buy("ads", hours(0, 2), 5_000_000_000, :spend(0)) fails :too_large
+  expect ledger.buy("ads", hours(0, 2), 1_000_000_000, :spend(99)) fails :too_large
+  expect ledger.buy("ads", hours(0, 2), 1, :reservation(m5("large"), 1 << 40)) fails :too_large
+  expect ledger.run(2, "ads", "large", 1) fails :outside_period
+  expect ledger.run(0, "ads", "huge", 1) fails :no_price(_)
+  expect ledger.run(0, "ads", "large", 9_000_000_000) fails :too_large
+  expect ledger.statement() == before
+}
+
+test "totals are exact up to the limit, and refused past it" {
+  var ledger = ledger_for(hours(0, 9))
+  ledger.buy("web", hours(0, 1), 1_000_000_000, :spend(50))
+  for hour in 0..4 { ledger.run(u8(hour), "ads", "large", 2_000_000_000.01) }
+  expect ledger.run(4, "ads", "large", 300_000_000) fails :too_large
+  expect ledger.statement().bill == 7_000_000_000.04
+}
+
+test "an hour's size units can't overflow" {
+  var ledger = ledger_for(hours(0, 1))
+  ledger.run(0, "ads", "large", 2_000_000_000)
+  expect ledger.run(0, "web", "large", 2_000_000_000) fails :too_large
+}

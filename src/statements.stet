@@ -1,0 +1,60 @@
+// What each team is charged, in whole cents.
+import ./accounts { Account }
+import ./cents { Usd, nearest, round_to_total }
+import ./shares { Nanos }
+
+pub data Charge {
+  list_cost: Usd,         // The usage at list price, for comparison.
+  on_demand: Usd,         // Usage that had no discount.
+  own: Usd,               // Usage that the team's own commitments covered.
+  borrowed: Usd,          // Usage that other teams' commitments covered.
+  wasted: Usd,            // Fees of the team's own commitments that no usage paid for.
+  cost: Usd,              // What the team owes, which is the sum of the four above.
+  borrowed_savings: Usd,  // How much less than list price the borrowed usage cost.
+}
+
+pub data TeamCharge { team: Text, charge: Charge }
+
+// `bill` is what the company owes: every fee, and list price for the usage that had no discount.
+pub data Statement { teams: List<TeamCharge>, bill: Usd }
+
+// Rounds the accounts of these teams, whose costs come to `bill`.
+pub fn Statement.of(teams: [Text], accounts: [Account], bill: Nanos) -> Statement {
+  require teams.size == accounts.size
+
+  bill_cents = nearest(bill)
+  costs = round_to_total(accounts.map(account => account.cost()), bill_cents)
+  Statement {
+    teams: List.filled_by(teams.size, at => {
+      TeamCharge { team: teams[at], charge: round_account(accounts[at], costs[at]) }
+    }),
+    bill: Usd.units(bill_cents),
+  }
+}
+
+fn round_account(account: Account, cost_cents: Int) -> Charge {
+  exact: [Nanos; 4] = [account.on_demand, account.own, account.borrowed, account.wasted]
+  parts = round_to_total(exact, cost_cents)
+  Charge {
+    list_cost: Usd.units(nearest(account.list_cost)),
+    on_demand: Usd.units(parts[0]),
+    own: Usd.units(parts[1]),
+    borrowed: Usd.units(parts[2]),
+    wasted: Usd.units(parts[3]),
+    cost: Usd.units(cost_cents),
+    borrowed_savings: Usd.units(nearest(account.borrowed_savings)),
+  }
+}
+
+// Returns the sum of the teams' charges.
+pub fn Statement.total(self) -> Charge {
+  Charge {
+    list_cost: @teams.sum(row => row.charge.list_cost),
+    on_demand: @teams.sum(row => row.charge.on_demand),
+    own: @teams.sum(row => row.charge.own),
+    borrowed: @teams.sum(row => row.charge.borrowed),
+    wasted: @teams.sum(row => row.charge.wasted),
+    cost: @teams.sum(row => row.charge.cost),
+    borrowed_savings: @teams.sum(row => row.charge.borrowed_savings),
+  }
+}
