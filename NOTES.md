@@ -19,3 +19,10 @@
 4. A commitment covers only what it was bought for, and the narrowest is used first.
 5. The teams' charges add up to the whole bill, to the cent.
 6. My team never pays more than list price for its usage, and carries only its own waste.
+
+## Other rules
+- A team's sizes of one family and region are merged in each hour. A discount covers the same
+  fraction of each size, and the list-price cap applies to their total.
+- Usage whose list cost is 0 takes none of a commitment.
+- A commitment that isn't in force during the period needs no price, and doesn't put its team on
+  the statement.
