@@ -1,0 +1,70 @@
+// The columns of the three CSV files, and the library's inputs that their rows stand for.
+import csv
+import ./calendar { Hour, Period }
+import ./coverage { Kind }
+import ./inputs {
+  Amount, Benefit, Commitment, Count, Machine, Name, Percent, Positive, Price, Usage,
+}
+
+pub data PriceRow { region: Name, family: Name, size: Name, units: Positive, hourly_price: Amount }
+
+pub data UsageRow {
+  hour: Hour,
+  team: Name,
+  region: Name,
+  family: Name,
+  size: Name,
+  quantity: Amount,
+}
+
+pub data CommitmentRow {
+  id: Name,
+  team: Name,
+  kind: Kind,
+  start: Hour,
+  end: Hour,
+  hourly_fee: Amount,
+  region: Name?,
+  family: Name?,
+  size: Name?,
+  count: Count?,
+  discount_percent: Percent?,
+}
+
+pub PriceRow is csv.Csv
+pub UsageRow is csv.Csv
+pub CommitmentRow is csv.Csv
+
+// A cell that doesn't belong to the row's kind is refused. Ignoring one could give a discount to
+// usage that the analyst meant to leave out.
+pub table Mistake | message: Str {
+  empty_term      | "end must be after start"
+  bad_reservation | "a reservation needs a region, family, size and count, and no discount_percent"
+  bad_spend       | "a spend commitment needs a discount_percent, and no region, family, size or count"
+}
+
+pub fn PriceRow.price(self) -> Price {
+  machine = Machine { region: @region, family: @family, size: @size }
+  Price { machine, units: @units, hourly_price: @hourly_price }
+}
+
+pub fn UsageRow.usage(self) -> Usage {
+  machine = Machine { region: @region, family: @family, size: @size }
+  Usage { hour: @hour, team: @team, machine, quantity: @quantity }
+}
+
+pub fn CommitmentRow.commitment(self) -> Commitment fails Mistake {
+  term = Period.of(@start, @end) else fail :empty_term
+  Commitment { id: @id, team: @team, term, hourly_fee: @hourly_fee, benefit: @benefit() }
+}
+
+fn CommitmentRow.benefit(self) -> Benefit fails Mistake {
+  match (@kind, @region, @family, @size, @count, @discount_percent) {
+    (:reservation, some(region), some(family), some(size), some(count), none) => {
+      :reservation(Machine { region, family, size }, count)
+    }
+    (:spend, none, none, none, none, some(discount)) => :spend(discount)
+    (:reservation, _, _, _, _, _) => fail :bad_reservation
+    (:spend, _, _, _, _, _) => fail :bad_spend
+  }
+}
