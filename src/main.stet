@@ -16,6 +16,7 @@ data Options {
   usage: cli.File,        // CSV of hourly usage
   from: Hour,             // the first hour to bill, such as 2026-12-01T00:00:00Z
   to: Hour,               // the hour after the last one to bill
+  csv: Bool,              // print CSV instead of a table
 } where from.number < to.number, "--to must be after --from"
 
 Options is cli.Cli { from as "--from HOUR", to as "--to HOUR" }
@@ -50,7 +51,9 @@ fn main() -> u8 {
     }
   }
 
-  io.with_stdout(print => print(report.as_table(ledger.statement()))) catch e {
+  statement = ledger.statement()
+  output = if options.csv { report.as_csv(statement) } else { report.as_table(statement) }
+  io.with_stdout(print => print(output)) catch e {
     return io.report(3, "discounts: the output is incomplete: {e}")
   }
 

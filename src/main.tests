@@ -41,6 +41,20 @@ test "the example" with scenarios {
   with_example(() => { expect bill() == CommandResult { stdout: expected } })
 }
 
+test "CSV output, in which a team's name can't run as a formula" with scenarios {
+  expected = """
+    team,list_cost,on_demand,own,borrowed,wasted,cost,borrowed_savings
+    "'=1+1","1.00","0.00","0.00","0.60","0.00","0.60","0.40"
+    data,0.00,0.00,0.00,0.00,6.00,6.00,0.00
+    web,0.00,0.00,0.00,0.00,9.00,9.00,0.00
+
+    """
+  with_example(() => {
+    write_file("usage", "{usage_header}2026-12-01T00:00:00Z,=1+1,west,m5,large,1\n")
+    expect bill(options: "--csv") == CommandResult { stdout: expected }
+  })
+}
+
 test "usage outside the period is left out, and counted" with scenarios {
   with_example(() => {
     result = bill(hours: 1)

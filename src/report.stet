@@ -1,4 +1,5 @@
 // Lays a statement out for the analyst.
+import csv
 import unicode { Align }
 import ./statements { Charge, Statement }
 
@@ -27,4 +28,12 @@ pub fn as_table(statement: Statement) -> Text {
 
   alignments = List.filled_by(headings.size, at => if at == 0 { Align.left } else { Align.right })
   unicode.format_table(rows, alignments)
+}
+
+// Returns a row for each team. There's no row of totals, so that a column can be summed.
+pub fn as_csv(statement: Statement) -> Text {
+  var writer = csv.Writer.for_people(',', [:words], line_ending: :lf)
+  writer.write_row(headings)
+  for row in statement.teams { writer.write_row(cells(row.team, row.charge)) }
+  writer.take_text()
 }
