@@ -14,9 +14,16 @@ pub data Account {
 
 pub fn Account.cost(self) -> Nanos { @on_demand + @own + @borrowed + @wasted }
 
+// Returns what the accounts pay toward commitments, whether used or wasted.
+pub spec fn fees_carried(accounts: [Account]) -> Int {
+  accounts.sum(account => account.own + account.borrowed + account.wasted)
+}
+
 // Adds an hour whose commitments have been applied. Their fees have to be in `wasted` already,
 // since a fee is waste until usage pays for it.
 pub fn post(edit accounts: [Account], market: Market) {
+  claim fees_carried(accounts) == fees_carried(old accounts) + market.imbalance()
+
   for demand in market.demands { accounts[demand.team].add_usage(demand) }
   for supply in market.supplies { accounts[supply.team].wasted -= supply.earned }
 }

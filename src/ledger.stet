@@ -1,6 +1,6 @@
 // The library's front door. Make a Ledger for a billing period, add commitments and usage in any
 // order, and ask for its statement.
-import ./accounts { Account, post }
+import ./accounts { Account, fees_carried, post }
 import ./calendar { Hour, Period }
 import ./coverage { Demand, Supply }
 import ./inputs { Commitment, Number, Problem, Usage }
@@ -104,6 +104,8 @@ fn add(total: Nanos, more: Nanos) -> Nanos fails Problem {
 
 // Applies the commitments to the usage, an hour at a time. Teams are listed by name.
 pub fn Ledger.statement(self) -> Statement {
+  claim result.adds_up()
+
   ranks = Ranks { teams: @teams.ranks(), families: @prices.family_ranks() }
   holdings = @holdings.sorted_by(holding => holding.id[..])
 
@@ -112,6 +114,8 @@ pub fn Ledger.statement(self) -> Statement {
 
   // An hour with no usage needs no visit, since its fees stay wasted.
   for hour, usage in @hours {
+    invariant fees_carried(accounts) == @holdings.sum(holding => holding.fees)
+
     var market = Market {
       supplies: supplies(holdings, hour, ranks),
       demands: demands(usage, ranks),
@@ -131,6 +135,8 @@ type Ranks { teams: List<Size>, families: List<Size> }
 
 // Returns the commitments that are in force in this hour, each with its full capacity.
 fn supplies(holdings: [Holding], hour: Hour, ranks: Ranks) -> List<Supply> {
+  claim result.sum(supply => supply.earned) == 0
+
   var found = List<Supply>()
   for holding in holdings {
     if not holding.term.has(hour) or holding.capacity == 0 { continue }
@@ -142,6 +148,8 @@ fn supplies(holdings: [Holding], hour: Hour, ranks: Ranks) -> List<Supply> {
 }
 
 fn demands(usage: HourOfUsage, ranks: Ranks) -> List<Demand> {
+  claim result.sum(demand => demand.paid()) == 0
+
   var found = List<Demand>()
   for (team, family), used in usage.by_team_and_family {
     found.push(Demand.new(ranks.teams[team], ranks.families[family], used.units, used.list_cost))

@@ -8,6 +8,11 @@ pub data Market { supplies: List<Supply>, demands: List<Demand> }
 // Positions in a Market. Each of these supplies may cover each of these demands.
 pub data Pool { kind: Kind, source: Source, supplies: List<Size>, demands: List<Size> }
 
+// Returns how much more usage has paid than commitments have earned, which should always be 0.
+pub spec fn Market.imbalance(self) -> Int {
+  @demands.sum(demand => demand.paid()) - @supplies.sum(supply => supply.earned)
+}
+
 // Returns how much each of the pool's demands would take.
 pub fn Market.wants(self, pool: Pool) -> List<Nanos> {
   pool.demands.map(at => @demands[at].wanted(pool.kind))
@@ -22,6 +27,7 @@ pub fn Market.spares(self, pool: Pool) -> List<Nanos> {
 // back in proportion.
 pub fn Market.share(edit self, pool: Pool, wants: [Nanos]) {
   require wants.size == pool.demands.size
+  claim @imbalance() == (old self).imbalance()
 
   spares = @spares(pool)
   matched = min(spares.sum(), wants.sum())
@@ -38,6 +44,8 @@ pub fn Market.share(edit self, pool: Pool, wants: [Nanos]) {
 
 // Returns what the demands paid in all.
 fn cover(edit demands: [Demand], pool: Pool, amounts: [Nanos], fees: [Nanos]) -> Nanos {
+  claim demands.sum(demand => demand.paid()) == (old demands).sum(demand => demand.paid()) + result
+
   var paid = 0
   for k, at in pool.demands {
     paid += demands[at].cover(pool.kind, pool.source, amounts[k], fees[k])
@@ -47,5 +55,9 @@ fn cover(edit demands: [Demand], pool: Pool, amounts: [Nanos], fees: [Nanos]) ->
 }
 
 fn give(edit supplies: [Supply], pool: Pool, amounts: [Nanos], payments: [Nanos]) {
+  require payments.size == pool.supplies.size
+  claim supplies.sum(supply => supply.earned)
+    == (old supplies).sum(supply => supply.earned) + payments.sum()
+
   for k, at in pool.supplies { supplies[at].give(pool.source, amounts[k], payments[k]) }
 }

@@ -6,6 +6,8 @@ import ./shares { Nanos, split }
 // Applies the hour's commitments. Each team uses its own before any are lent, and within each of
 // those two stages the narrowest go first.
 pub fn apply(edit market: Market) {
+  claim market.imbalance() == (old market).imbalance()
+
   run_round(edit market, :reservation, :own)
   spend_beyond_reservations(edit market)
   run_round(edit market, :spend, :own)
@@ -14,12 +16,16 @@ pub fn apply(edit market: Market) {
 }
 
 fn run_round(edit market: Market, kind: Kind, source: Source) {
+  claim market.imbalance() == (old market).imbalance()
+
   for _, pool in find_pools(market, kind, source) { market.share(pool, market.wants(pool)) }
 }
 
 // Puts each team's spend commitments first to the usage that no spare reservation would reach.
 // Otherwise they could crowd out a reservation, while other usage went at list price.
 fn spend_beyond_reservations(edit market: Market) {
+  claim market.imbalance() == (old market).imbalance()
+
   wants = beyond_reservations(market)
   for _, pool in find_pools(market, :spend, :own) {
     market.share(pool, pool.demands.map(at => wants[at]))

@@ -1,6 +1,6 @@
 // What each team is charged, in whole cents.
 import ./accounts { Account }
-import ./cents { Usd, nearest, round_to_total }
+import ./cents { Usd, is_rounding_of, nearest, round_to_total }
 import ./shares { Nanos }
 
 pub data Charge {
@@ -18,9 +18,22 @@ pub data TeamCharge { team: Text, charge: Charge }
 // `bill` is what the company owes: every fee, and list price for the usage that had no discount.
 pub data Statement { teams: List<TeamCharge>, bill: Usd }
 
+pub spec fn Charge.adds_up(self) -> Bool { @on_demand + @own + @borrowed + @wasted == @cost }
+
+pub spec fn Statement.adds_up(self) -> Bool {
+  @teams.sum(row => row.charge.cost) == @bill and every row in @teams { row.charge.adds_up() }
+}
+
 // Rounds the accounts of these teams, whose costs come to `bill`.
 pub fn Statement.of(teams: [Text], accounts: [Account], bill: Nanos) -> Statement {
   require teams.size == accounts.size
+  proved require accounts.sum(account => account.cost()) == bill
+  claim result.adds_up()
+  claim result.bill.units == nearest(bill)
+  claim result.teams.size == accounts.size
+  claim every at in 0..accounts.size {
+    is_rounding_of(result.teams[at].charge.cost.units, accounts[at].cost())
+  }
 
   bill_cents = nearest(bill)
   costs = round_to_total(accounts.map(account => account.cost()), bill_cents)
@@ -33,6 +46,9 @@ pub fn Statement.of(teams: [Text], accounts: [Account], bill: Nanos) -> Statemen
 }
 
 fn round_account(account: Account, cost_cents: Int) -> Charge {
+  proved require is_rounding_of(cost_cents, account.cost())
+  claim result.adds_up() and result.cost.units == cost_cents
+
   exact: [Nanos; 4] = [account.on_demand, account.own, account.borrowed, account.wasted]
   parts = round_to_total(exact, cost_cents)
   Charge {
