@@ -56,12 +56,23 @@ pub fn Demand.worth(self, kind: Kind, amount: Nanos) -> Nanos {
   if amount == 0 { 0 } else { portion(@uncovered(), amount, @wanted(kind)) }
 }
 
+// True if this is `before`, with perhaps more of it covered from `source`.
+pub spec fn Demand.follows(self, before: Demand, source: Source) -> Bool {
+  @team == before.team
+    and @family == before.family
+    and @units == before.units
+    and @list_cost == before.list_cost
+    and @uncovered() <= before.uncovered()
+    and if source is :own { @borrowed == before.borrowed } else { @own == before.own }
+}
+
 // Covers usage with `amount` of a commitment. The team pays `fee` for it, or the list price if
 // that's lower. Returns what it paid.
 pub fn Demand.cover(edit self, kind: Kind, source: Source, amount: Nanos, fee: Nanos) -> Nanos {
   require amount <= @wanted(kind)
   claim result <= fee and @paid() == (old self).paid() + result
   claim @uncovered() == (old self).uncovered() - (old self).worth(kind, amount)
+  claim @follows(old self, source) and @wanted(kind) <= (old self).wanted(kind)
 
   list_cost = @worth(kind, amount)
   paid = min(fee, list_cost)
@@ -108,10 +119,21 @@ pub fn Supply.fee_for(self, amount: Nanos) -> Nanos {
   portion(@fee, used + amount, @capacity) - portion(@fee, used, @capacity)
 }
 
+// True if this is `before`, with perhaps more of it given to `source`.
+pub spec fn Supply.follows(self, before: Supply, source: Source) -> Bool {
+  @team == before.team
+    and @family == before.family
+    and @capacity == before.capacity
+    and @fee == before.fee
+    and @spare() <= before.spare()
+    and if source is :own { @lent == before.lent } else { @kept == before.kept }
+}
+
 // Gives up `amount` of capacity, for which usage paid `payment`.
 pub fn Supply.give(edit self, source: Source, amount: Nanos, payment: Nanos) {
   require amount <= @spare(), payment <= @fee_for(amount)
   claim @spare() == (old self).spare() - amount and @earned == old @earned + payment
+  claim @follows(old self, source)
 
   match source {
     :own => @kept += amount

@@ -136,6 +136,11 @@ type Ranks { teams: List<Size>, families: List<Size> }
 // Returns the commitments that are in force in this hour, each with its full capacity.
 fn supplies(holdings: [Holding], hour: Hour, ranks: Ranks) -> List<Supply> {
   claim result.sum(supply => supply.earned) == 0
+  claim every supply in result { supply.spare() == supply.capacity }
+
+  // An hour has just the capacity that was bought for it, whatever other hours left unused.
+  claim result.sum(supply => supply.capacity)
+    == holdings.sum(holding => if holding.term.has(hour) { holding.capacity } else { 0 })
 
   var found = List<Supply>()
   for holding in holdings {
@@ -149,6 +154,7 @@ fn supplies(holdings: [Holding], hour: Hour, ranks: Ranks) -> List<Supply> {
 
 fn demands(usage: HourOfUsage, ranks: Ranks) -> List<Demand> {
   claim result.sum(demand => demand.paid()) == 0
+  claim every demand in result { demand.uncovered() == demand.list_cost }
 
   var found = List<Demand>()
   for (team, family), used in usage.by_team_and_family {

@@ -13,6 +13,26 @@ pub spec fn Market.imbalance(self) -> Int {
   @demands.sum(demand => demand.paid()) - @supplies.sum(supply => supply.earned)
 }
 
+// True if this is `before`, after some sharing from `source` alone.
+pub spec fn Market.follows(self, before: Market, source: Source) -> Bool {
+  supplies_follow(@supplies, before.supplies, source)
+    and demands_follow(@demands, before.demands, source)
+}
+
+spec fn supplies_follow(now: [Supply], before: [Supply], source: Source) -> Bool {
+  now.size == before.size and every at in 0..now.size { now[at].follows(before[at], source) }
+}
+
+spec fn demands_follow(now: [Demand], before: [Demand], source: Source) -> Bool {
+  now.size == before.size and every at in 0..now.size { now[at].follows(before[at], source) }
+}
+
+// True if the pool's supplies are used up, or its demands are all covered.
+pub spec fn Market.is_settled(self, pool: Pool) -> Bool {
+  (every at in pool.supplies { at < @supplies.size and @supplies[at].spare() == 0 })
+    or every at in pool.demands { at < @demands.size and @demands[at].uncovered() == 0 }
+}
+
 // Returns how much each of the pool's demands would take.
 pub fn Market.wants(self, pool: Pool) -> List<Nanos> {
   pool.demands.map(at => @demands[at].wanted(pool.kind))
@@ -27,7 +47,8 @@ pub fn Market.spares(self, pool: Pool) -> List<Nanos> {
 // back in proportion.
 pub fn Market.share(edit self, pool: Pool, wants: [Nanos]) {
   require wants.size == pool.demands.size
-  claim @imbalance() == (old self).imbalance()
+  claim @imbalance() == (old self).imbalance() and @follows(old self, pool.source)
+  claim if wants == (old self).wants(pool) { @is_settled(pool) }
 
   spares = @spares(pool)
   matched = min(spares.sum(), wants.sum())
@@ -42,12 +63,30 @@ pub fn Market.share(edit self, pool: Pool, wants: [Nanos]) {
   give(edit @supplies, pool, given, payments: split(paid, fees))
 }
 
+// Shares until one side of the pool runs out.
+pub fn Market.settle(edit self, pool: Pool) {
+  claim @imbalance() == (old self).imbalance() and @follows(old self, pool.source)
+  claim @is_settled(pool)
+
+  @share(pool, @wants(pool))
+}
+
 // Returns what the demands paid in all.
 fn cover(edit demands: [Demand], pool: Pool, amounts: [Nanos], fees: [Nanos]) -> Nanos {
   claim demands.sum(demand => demand.paid()) == (old demands).sum(demand => demand.paid()) + result
+  claim demands_follow(demands, old demands, pool.source)
+  claim every k, at in pool.demands {
+    at < demands.size
+      and if amounts[k] == (old demands)[at].wanted(pool.kind) { demands[at].uncovered() == 0 }
+  }
 
   var paid = 0
   for k, at in pool.demands {
+    invariant demands_follow(demands, old demands, pool.source)
+    invariant every j in 0..demands.size {
+      demands[j].wanted(pool.kind) <= (old demands)[j].wanted(pool.kind)
+    }
+
     paid += demands[at].cover(pool.kind, pool.source, amounts[k], fees[k])
   }
 
@@ -58,6 +97,10 @@ fn give(edit supplies: [Supply], pool: Pool, amounts: [Nanos], payments: [Nanos]
   require payments.size == pool.supplies.size
   claim supplies.sum(supply => supply.earned)
     == (old supplies).sum(supply => supply.earned) + payments.sum()
+  claim supplies_follow(supplies, old supplies, pool.source)
+  claim every k, at in pool.supplies {
+    at < supplies.size and supplies[at].spare() <= (old supplies)[at].spare() - amounts[k]
+  }
 
   for k, at in pool.supplies { supplies[at].give(pool.source, amounts[k], payments[k]) }
 }

@@ -12,7 +12,7 @@ fn lend(commitments: [(Nanos, Nanos)], list_costs: [Nanos]) -> Market {
     demands: List.filled_by(list_costs.size, at => at),
   }
 
-  market.share(pool, market.wants(pool))
+  market.settle(pool)
   market
 }
 

@@ -1,12 +1,50 @@
 // Decides which commitments meet which usage in an hour, and in what order.
-import ./coverage { Kind, Source }
+import ./coverage { Demand, Kind, Source, Supply }
 import ./pools { Market, Pool }
 import ./shares { Nanos, split }
+
+spec fn is_eligible(demand: Demand, supply: Supply) -> Bool {
+  supply.family is none or supply.family == demand.family
+}
+
+spec fn is_untouched(market: Market) -> Bool {
+  (every supply in market.supplies { supply.spare() == supply.capacity })
+    and every demand in market.demands { demand.uncovered() == demand.list_cost }
+}
 
 // Applies the hour's commitments. Each team uses its own before any are lent, and within each of
 // those two stages the narrowest go first.
 pub fn apply(edit market: Market) {
+  proved require is_untouched(market)
   claim market.imbalance() == (old market).imbalance()
+
+  // No capacity is added to the hour's, and no usage is dropped.
+  claim market.supplies.size == (old market).supplies.size
+  claim market.demands.size == (old market).demands.size
+  claim every at, supply in market.supplies {
+    supply.capacity == (old market).supplies[at].capacity
+  }
+
+  claim every at, demand in market.demands {
+    demand.list_cost == (old market).demands[at].list_cost
+  }
+
+  // Wherever a team has a commitment and usage that's eligible for it, the team used all of that
+  // commitment itself, or covered all of that usage itself.
+  claim every supply in market.supplies {
+    every demand in market.demands {
+      if demand.team == supply.team and is_eligible(demand, supply) {
+        supply.kept == supply.capacity or demand.own.list_cost == demand.list_cost
+      }
+    }
+  }
+
+  // No commitment sits idle while usage that it could cover pays list price.
+  claim every supply in market.supplies {
+    every demand in market.demands {
+      if is_eligible(demand, supply) { supply.spare() == 0 or demand.uncovered() == 0 }
+    }
+  }
 
   run_round(edit market, :reservation, :own)
   spend_beyond_reservations(edit market)
@@ -15,16 +53,32 @@ pub fn apply(edit market: Market) {
   run_round(edit market, :spend, :borrowed)
 }
 
-fn run_round(edit market: Market, kind: Kind, source: Source) {
-  claim market.imbalance() == (old market).imbalance()
+spec fn meet(supply: Supply, demand: Demand, kind: Kind, source: Source) -> Bool {
+  supply.kind() == kind
+    and is_eligible(demand, supply)
+    and (source is :borrowed or supply.team == demand.team)
+}
 
-  for _, pool in find_pools(market, kind, source) { market.share(pool, market.wants(pool)) }
+// True if a round of this kind and source would have nothing to do.
+spec fn is_done(market: Market, kind: Kind, source: Source) -> Bool {
+  every supply in market.supplies {
+    every demand in market.demands {
+      if meet(supply, demand, kind, source) { supply.spare() == 0 or demand.uncovered() == 0 }
+    }
+  }
+}
+
+fn run_round(edit market: Market, kind: Kind, source: Source) {
+  claim market.imbalance() == (old market).imbalance() and market.follows(old market, source)
+  claim is_done(market, kind, source)
+
+  for _, pool in find_pools(market, kind, source) { market.settle(pool) }
 }
 
 // Puts each team's spend commitments first to the usage that no spare reservation would reach.
 // Otherwise they could crowd out a reservation, while other usage went at list price.
 fn spend_beyond_reservations(edit market: Market) {
-  claim market.imbalance() == (old market).imbalance()
+  claim market.imbalance() == (old market).imbalance() and market.follows(old market, :own)
 
   wants = beyond_reservations(market)
   for _, pool in find_pools(market, :spend, :own) {
@@ -56,6 +110,20 @@ fn scope(kind: Kind, source: Source, team: Size, family: Size?) -> Scope {
 
 // Groups the commitments of one kind with the usage that they may cover.
 fn find_pools(market: Market, kind: Kind, source: Source) -> Map<Scope, Pool> {
+  claim every _, pool in result { pool.kind == kind and pool.source == source }
+  claim every i, supply in market.supplies {
+    if supply.kind() == kind {
+      result.get(scope(kind, source, supply.team, supply.family)) is some(pool)
+        and pool.supplies.has(i)
+    }
+  }
+
+  claim every j, demand in market.demands {
+    if result.get(scope(kind, source, demand.team, demand.family)) is some(pool) {
+      pool.demands.has(j)
+    }
+  }
+
   var pools = Map<Scope, Pool>()
   for at, supply in market.supplies {
     if supply.kind() != kind { continue }
