@@ -1,4 +1,4 @@
-import ./inputs { Amount, Benefit, Machine, Percent, Price }
+import ./inputs { Amount, Benefit, Machine, Percent, Positive, Price }
 import ./statements { Charge }
 
 fn m5(size: Str) -> Machine { Machine { region: "west", family: "m5", size } }
@@ -127,4 +127,60 @@ test "an hour's size units can't overflow" {
   var ledger = ledger_for(hours(0, 1))
   ledger.run(0, "ads", "large", 2_000_000_000)
   expect ledger.run(0, "web", "large", 2_000_000_000) fails :too_large
+}
+
+// Amounts from the least to the most that can be written, where rounding and overflow do harm.
+table Extreme | amount: Positive {
+  least       | 0.000000001
+  tiny        | 0.000000007
+  third       | 0.333333333
+  one         | 1
+  large       | 77_777.7
+  huge        | 3_000_000_000
+  most        | 9_223_372_036.854775807
+}
+
+type Step =
+  | run(is_web: Bool, is_large: Bool, quantity: Extreme)
+  | reserve(is_web: Bool, is_large: Bool, fee: Extreme)
+  | spend(is_web: Bool, fee: Extreme, discount: Percent)
+
+test "extreme amounts are refused as they're added, or else billed" (
+  large: (Extreme, Extreme),
+  small: (Extreme, Extreme),
+  steps: List<Step>,
+) {
+  var prices = PriceList.new()
+  prices.add(Price { machine: m5("large"), units: large.0.amount, hourly_price: large.1.amount })
+  prices.add(Price { machine: m5("small"), units: small.0.amount, hourly_price: small.1.amount })
+
+  var ledger = Ledger.new(hours(0, 1), prices)
+  for at, step in steps {
+    ledger.take_step("{at}", step) catch :too_large {}
+  }
+
+  statement = ledger.statement()
+  expect statement.total().cost == statement.bill
+}
+
+fn Ledger.take_step(edit self, id: Str, step: Step) {
+  (is_web, fee, benefit) = match step {
+    :run(is_web, is_large, quantity) => {
+      return @run(0, team_name(is_web), size_name(is_large), quantity.amount)
+    }
+    :reserve(is_web, is_large, fee) =>
+      (is_web, fee, Benefit.reservation(m5(size_name(is_large)), 1))
+    :spend(is_web, fee, discount) => (is_web, fee, Benefit.spend(discount))
+  }
+
+  team = team_name(is_web)
+  @add_commitment(Commitment { id, team, term: hours(0, 1), hourly_fee: fee.amount, benefit })
+}
+
+fn team_name(is_web: Bool) -> Str {
+  if is_web { "web" } else { "ads" }
+}
+
+fn size_name(is_large: Bool) -> Str {
+  if is_large { "large" } else { "small" }
 }
