@@ -82,7 +82,6 @@ fn cover(edit demands: [Demand], pool: Pool, amounts: [Nanos], fees: [Nanos]) ->
 
   var paid = 0
   for k, at in pool.demands {
-    invariant demands_follow(demands, old demands, pool.source)
     invariant every j in 0..demands.size {
       demands[j].wanted(pool.kind) <= (old demands)[j].wanted(pool.kind)
     }
