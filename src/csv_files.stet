@@ -17,7 +17,8 @@ pub fn for_each_row<Row: csv.Csv + Owned, E: Shown>(path: Path, handle: fn(Row) 
       :invalid(kind) => fail bad_line(path, reader.error_line(), "{kind.message()}")
       :row => {
         row = reader.decode<Row>(csv.RecordOptions { trim_cells: true }) catch e {
-          fail bad_line(path, reader.line, "{e.column}: {e.message} {e.hint}".trim())
+          hint = if e.hint.is_empty() { "" } else { " ({e.hint})" }
+          fail bad_line(path, reader.line, "{e.column}: {e.message}{hint}")
         }
 
         handle(row) catch e { fail bad_line(path, reader.line, "{e}") }

@@ -29,7 +29,7 @@ expect_exit 0 bill --usage "$example/usage.csv"
 expect_text out '(all teams)      22.00       4.00  9.30      2.70    3.60  19.60              1.30'
 
 expect_exit 1 bill --usage "$example/prices.csv"
-expect_text err 'prices.csv:2: hour'
+expect_text err "prices.csv:2: hour: there's no column with this name (no field matches"
 
 expect_exit 2 bill --usage missing
 expect_text err 'no such file or folder'
