@@ -27,8 +27,8 @@
 - A commitment that isn't in force during the period needs no price, and doesn't put its team on
   the statement.
 - Each row's list cost is rounded to a billionth of a dollar, and the bill to the nearest cent, with
-  half a cent going up. Teams nearest to their next cent get the odd cents, and a tie goes to the
-  earlier name. `list_cost` and `borrowed_savings` are rounded by themselves, so they can be a cent
+  half a cent going up. Teams nearest to their next cent get the odd cents, and ties are settled
+  by name. `list_cost` and `borrowed_savings` are rounded by themselves, so they can be a cent
   out of step with the other columns.
 - Names are case-sensitive, and spaces around a cell are dropped. There's no list of teams, so a
   team that only buys commitments lends all of them.
