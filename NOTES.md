@@ -26,10 +26,12 @@
 - Usage whose list cost is 0 takes none of a commitment.
 - A commitment that isn't in force during the period needs no price, and doesn't put its team on
   the statement.
-- Each row's list cost is rounded to a billionth of a dollar, and the bill to the nearest cent, with
-  half a cent going up. Teams nearest to their next cent get the odd cents, and ties are settled
-  by name. `list_cost` and `borrowed_savings` are rounded by themselves, so they can be a cent
-  out of step with the other columns.
+- Each row's list cost is rounded to the nearest billionth of a dollar, with a tie going to the even
+  one, and the bill to the nearest cent, with half a cent going up. Teams nearest to their next cent
+  get the odd cents, and ties are settled by name. `list_cost` and `borrowed_savings` each go to the
+  nearest cent by themselves, so they can be a cent out of step with the other columns.
+- A reservation whose `hourly_fee` is 0 covers usage like any other, and is lent for nothing. A spend
+  commitment whose fee is 0 covers nothing.
 - Names are case-sensitive, and spaces around a cell are dropped. There's no list of teams, so a
   team that only buys commitments lends all of them.
 - A negative quantity, such as a credit, is refused. So are a repeated price or commitment id, usage

@@ -51,6 +51,57 @@ test "a spend of 3 at 25% off covers 4 at list price" {
   expect ledger.lines() == ["web 1.00 + 3.00 + 0.00 + 0.00 = 4.00, saved 0.00"]
 }
 
+test "a discount keeps its fraction of a percent" {
+  var ledger = ledger_for(hours(0, 1))
+  ledger.buy("web", hours(0, 1), 72.50, :spend(27.5))
+  ledger.run(0, "web", "large", 150)
+  expect ledger.lines() == ["web 50.00 + 72.50 + 0.00 + 0.00 = 122.50, saved 0.00"]
+}
+
+test "a reservation with no hourly fee still covers usage, and is lent for nothing" {
+  var ledger = ledger_for(hours(0, 1))
+  ledger.buy("web", hours(0, 1), 0, :reservation(m5("large"), 3))
+  ledger.run(0, "web", "large", 1)
+  ledger.run(0, "ads", "large", 5)
+  expect ledger.lines() == [
+    "ads 3.00 + 0.00 + 0.00 + 0.00 = 3.00, saved 2.00",
+    "web 0.00 + 0.00 + 0.00 + 0.00 = 0.00, saved 0.00",
+  ]
+}
+
+test "a spend of nothing covers nothing" {
+  var ledger = ledger_for(hours(0, 1))
+  ledger.buy("web", hours(0, 1), 0, :spend(50))
+  ledger.run(0, "web", "large", 1)
+  expect ledger.lines() == ["web 1.00 + 0.00 + 0.00 + 0.00 = 1.00, saved 0.00"]
+}
+
+// Returns what ads is charged for an hour on a machine that lists at 1, and that web lends for
+// free.
+fn charge_for_borrowing(quantity: Amount) -> Charge {
+  var ledger = ledger_for(hours(0, 1))
+  ledger.buy("web", hours(0, 1), 0, :reservation(m5("large"), 9))
+  ledger.run(0, "ads", "large", quantity)
+  ledger.statement().teams[0].charge
+}
+
+test "list cost and borrowed savings go to the nearest cent, and half a cent goes up" {
+  below = charge_for_borrowing(1.004999999)
+  expect below.list_cost == 1.00 and below.borrowed_savings == 1.00
+
+  half = charge_for_borrowing(1.005)
+  expect half.list_cost == 1.01 and half.borrowed_savings == 1.01
+}
+
+test "a term that outlasts the period is billed for the period's hours alone" {
+  var ledger = ledger_for(hours(100, 200))
+  ledger.buy("ads", hours(0, 110), 0.0125, :spend(20))
+  ledger.buy("ml", hours(170, 255), 0.0125, :spend(20))
+  ledger.buy("web", hours(0, 255), 0.0125, :spend(20))
+  expect ledger.statement().teams.map(row => "{row.charge.wasted}") == ["0.13", "0.37", "1.25"]
+  expect ledger.statement().bill == 1.75
+}
+
 test "an idle hour's commitment is wasted, and doesn't help a busy one" {
   var ledger = ledger_for(hours(0, 3))
   ledger.buy("web", hours(0, 9), 0.50, each(Benefit.spend(50), Benefit.reservation(m5("large"), 1)))

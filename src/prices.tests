@@ -22,6 +22,18 @@ test "the least usage still has units" {
   expect sample().load(machine("west", "nano"), 0.000000001).units == 1
 }
 
+// Returns the list cost, in billionths, of a machine that lists at 0.1.
+fn list_cost(quantity: Amount) -> Nanos {
+  sample().load(machine("east", "large"), quantity).list_cost
+}
+
+test "a row's list cost goes to the nearest billionth, and a tie to the even one" {
+  expect list_cost(0.000000014) == 1
+  expect list_cost(0.000000016) == 2
+  expect list_cost(0.000000015) == 2
+  expect list_cost(0.000000025) == 2
+}
+
 test "a machine has exactly one price" {
   var prices = sample()
   again = Price { machine: machine("west", "large"), units: 4, hourly_price: 1 }
