@@ -1,87 +1,141 @@
-// Compares the library with a slow, plain model, on generated months of three hours. The model uses
+// Compares the library with a slow, plain model, on generated months of a few hours. The model uses
 // floats, works a row at a time, and calls none of the library's code.
+import random
 import ./calendar { Hour, Period }
-import ./inputs { Benefit, Commitment, Machine, Number, Price, Usage }
+import ./inputs { Amount, Benefit, Commitment, Machine, Number, Percent, Positive, Price, Usage }
 import ./ledger { Ledger }
 import ./prices { PriceList }
 import ./statements { Statement }
 
 type Team = ads | ml | web
 
+// Round prices make ties, and commitments that are used up exactly. Real ones make remainders.
+type Prices = round | real
+
 // The prices of west's m5 sizes aren't in proportion to their units.
-table Model | region: Str | family: Str | size: Str | units: Int | dollars: Int {
-  small     | "west"      | "m5"        | "small"   | 2          | 100
-  large     | "west"      | "m5"        | "large"   | 8          | 370
-  eastern   | "east"      | "m5"        | "small"   | 2          | 110
-  compute   | "west"      | "c5"        | "small"   | 3          | 70
+table Model | region: Str | family: Str | size: Str | units: Positive | round: Amount
+    | real: Amount {
+  small   | "west" | "m5" | "small" | 2    | 100 | 0.0464
+  large   | "west" | "m5" | "large" | 8    | 370 | 0.192308
+  eastern | "east" | "m5" | "small" | 2    | 110 | 0.0517
+  compute | "west" | "c5" | "small" | 3    | 70  | 3.0601
+  nano    | "west" | "m5" | "nano"  | 0.25 | 0   | 0.0052
 }
 
-type HourIndex = Int where 0 <= it <= 2
 type Few = Int where 1 <= it <= 7
 type Tenths = Int where 0 <= it <= 9
+type Digits = Int where 0 <= it <= 9999
 
-data Run { hour: HourIndex, team: Team, model: Model, quarters: Few }
+// Hours are counted from the start of December 2026. Usage falls in the first three.
+const december = 498_912
 
-// It lasts from hour `first` to hour `last`. Its fee is `hundreds` * 100, so some reservations cost
-// more than list price.
-data Deal { team: Team, first: HourIndex, last: HourIndex, hundreds: Few, terms: Terms }
-  where first <= last
+type HourIndex = Int where 0 <= it <= 2
+type NearbyHour = Int where -1 <= it <= 3
 
-type Terms = reserve(Model, Few) | spend(discount: Tenths)
+// The hours from `first` to `last`.
+data Span { first: NearbyHour, last: NearbyHour } where first <= last
+
+// With `is_old` it began a year before its span, and with `is_long` it goes on for two years after.
+data Term { span: Span, is_old: Bool, is_long: Bool }
+
+type Quantity = quarters(Few) | metered(Digits)
+data Run { hour: HourIndex, team: Team, model: Model, quantity: Quantity }
+
+// Some reservations cost more than list price, and some cost nothing.
+type Fee = hundreds(Few) | odd(Digits) | free
+type Discount = tens(Tenths) | odd(Digits)
+type Cover = reserve(Model, Few) | spend(Discount)
+data Deal { team: Team, term: Term, fee: Fee, cover: Cover }
+
+// All that an analyst supplies. Some of the deals and runs may be outside the period.
+data Month { prices: Prices, period: Span, deals: List<Deal>, runs: List<Run> }
 
 fn Model.machine(self) -> Machine { Machine { region: @region, family: @family, size: @size } }
 
-fn hours(start: u8, end: u8) -> Period {
-  Period { start: Hour { number: start }, end: Hour { number: end } }
+fn Model.price(self, prices: Prices) -> Amount {
+  if prices is :round { @round } else { @real }
 }
 
-// Returns the library's statement. With `is_reversed`, every input is added in the opposite order.
-fn actual(
-  deals: [Deal],
-  runs: [Run],
-  period: Period = hours(0, 3),
-  is_reversed: Bool = false,
-) -> Statement {
+fn Term.first(self) -> Int {
+  @span.first - if @is_old { 8760 } else { 0 }
+}
+
+fn Term.last(self) -> Int {
+  @span.last + if @is_long { 17_520 } else { 0 }
+}
+
+fn Quantity.machines(self) -> Amount {
+  match self {
+    :quarters(count) => Number.units(250_000_000 * count)
+    :metered(digits) => Number.units(16_666_667 * digits)  // Minutes, to nine places.
+  }
+}
+
+fn Fee.dollars(self) -> Amount {
+  match self {
+    :hundreds(count) => Number(100 * count)
+    :odd(digits) => Number.units(31_415_927 * digits)
+    :free => 0
+  }
+}
+
+fn Discount.percent(self) -> Percent {
+  match self {
+    :tens(count) => Number(10 * count)
+    :odd(digits) => Number.units(10_000_000 * ((2750 + digits) % 10_000))  // From 27.5, by 0.01.
+  }
+}
+
+fn hour_at(index: Int) -> Hour { Hour { number: december + index } }
+
+fn hours(first: Int, last: Int) -> Period {
+  Period { start: hour_at(first), end: hour_at(last + 1) }
+}
+
+// Fills the library's ledger. With `is_reversed`, every input is added in the opposite order.
+fn Month.ledger(self, is_reversed: Bool = false) -> Ledger {
   var prices = PriceList.new()
   for model in ordered(Model.all, is_reversed) {
-    prices.add(Price {
-      machine: model.machine(),
-      units: Number(model.units),
-      hourly_price: Number(model.dollars),
-    })
+    hourly_price = model.price(@prices)
+    prices.add(Price { machine: model.machine(), units: model.units, hourly_price })
   }
 
-  var ledger = Ledger.new(period, prices)
-  for at in ordered(List.filled_by(deals.size, at => at), is_reversed) {
-    deal = deals[at]
+  var ledger = Ledger.new(hours(@period.first, @period.last), prices)
+  for at in ordered(List.filled_by(@deals.size, at => at), is_reversed) {
+    deal = @deals[at]
     ledger.add_commitment(Commitment {
       id: "{at}",
       team: deal.team.name,
-      term: hours(u8(deal.first), u8(deal.last + 1)),
-      hourly_fee: Number(100 * deal.hundreds),
-      benefit: match deal.terms {
+      term: hours(deal.term.first(), deal.term.last()),
+      hourly_fee: deal.fee.dollars(),
+      benefit: match deal.cover {
         :reserve(model, count) => Benefit.reservation(model.machine(), count)
-        :spend(discount) => Benefit.spend(Number(10 * discount))
+        :spend(discount) => Benefit.spend(discount.percent())
       },
     })
   }
 
-  for run in ordered(runs, is_reversed) {
-    hour = Hour { number: run.hour }
-    quantity = Number.units(250_000_000 * run.quarters)
-    if period.has(hour) {
-      ledger.add_usage(Usage { hour, team: run.team.name, machine: run.model.machine(), quantity })
-    }
+  for run in ordered(@runs, is_reversed) {
+    if not (@period.first <= run.hour <= @period.last) { continue }
+    ledger.add_usage(Usage {
+      hour: hour_at(run.hour),
+      team: run.team.name,
+      machine: run.model.machine(),
+      quantity: run.quantity.machines(),
+    })
   }
 
-  ledger.statement()
+  ledger
 }
+
+fn Month.statement(self) -> Statement { @ledger().statement() }
 
 fn ordered<T: Copy>(items: [T], is_reversed: Bool) -> List<T> {
   if is_reversed { items.reversed() } else { copy items }
 }
 
 data Costs {
+  list_cost: F64 = 0,
   on_demand: F64 = 0,
   own: F64 = 0,
   borrowed: F64 = 0,
@@ -91,6 +145,7 @@ data Costs {
 
 // One hour of the model. The two `left` lists hold the fraction of each deal and run that remains.
 data World {
+  prices: Prices,
   deals: List<Deal>,
   runs: List<Run>,
   deal_left: List<F64>,
@@ -98,14 +153,17 @@ data World {
   costs: List<Costs>,
 }
 
-fn Run.list_cost(self) -> F64 { F64(@model.dollars * @quarters) / 4 }
-fn Run.units(self) -> F64 { F64(@model.units * @quarters) / 4 }
-fn Deal.fee(self) -> F64 { F64(100 * @hundreds) }
+fn Run.list_cost(self, prices: Prices) -> F64 {
+  F64(@model.price(prices)) * F64(@quantity.machines())
+}
+
+fn Run.units(self) -> F64 { F64(@model.units) * F64(@quantity.machines()) }
+fn Deal.hourly_fee(self) -> F64 { F64(@fee.dollars()) }
 
 fn Deal.capacity(self) -> F64 {
-  match @terms {
-    :reserve(model, count) => F64(model.units * count)
-    :spend(discount) => @fee() / (1 - F64(discount) / 10)
+  match @cover {
+    :reserve(model, count) => F64(model.units) * F64(count)
+    :spend(discount) => @hourly_fee() / (1 - F64(discount.percent()) / 100)
   }
 }
 
@@ -121,7 +179,7 @@ fn total(count: Size, value: fn(Size) -> F64) -> F64 {
 data Group { team: Team?, model: Model? }
 
 fn Group.has_deal(self, deal: Deal) -> Bool {
-  (@team is none or @team == deal.team) and match deal.terms {
+  (@team is none or @team == deal.team) and match deal.cover {
     :reserve(reserved, _) => @model is some(model) and is_like(model, reserved)
     :spend(_) => @model is none
   }
@@ -131,8 +189,8 @@ fn Group.has_run(self, run: Run) -> Bool {
   (@team is none or @team == run.team) and is_like(@model else run.model, run.model)
 }
 
-fn Group.measure(self, run: Run) -> F64 {
-  if not @has_run(run) { 0 } else if @model is none { run.list_cost() } else { run.units() }
+fn Group.measure(self, run: Run, prices: Prices) -> F64 {
+  if not @has_run(run) { 0 } else if @model is none { run.list_cost(prices) } else { run.units() }
 }
 
 fn World.spare(self, group: Group) -> F64 {
@@ -143,15 +201,16 @@ fn World.spare(self, group: Group) -> F64 {
 
 // Returns the list cost of one unit of the group's measure, over all that `run`'s team ran of its
 // family.
-fn list_rate(runs: [Run], run: Run, group: Group) -> F64 {
-  alike = runs.filter(other => other.team == run.team and is_like(other.model, run.model))
-  total(alike.size, r => alike[r].list_cost()) / total(alike.size, r => group.measure(alike[r]))
+fn World.list_rate(self, run: Run, group: Group) -> F64 {
+  alike = @runs.filter(other => other.team == run.team and is_like(other.model, run.model))
+  total(alike.size, r => alike[r].list_cost(@prices))
+    / total(alike.size, r => group.measure(alike[r], @prices))
 }
 
 // Shares the group's deals among its runs, each of which offers a fraction of itself.
 fn World.share(edit self, group: Group, offered: [F64]) {
   spare = @spare(group)
-  wanted = total(@runs.size, r => group.measure(@runs[r]) * offered[r])
+  wanted = total(@runs.size, r => group.measure(@runs[r], @prices) * offered[r])
   matched = min(spare, wanted)
   if matched <= 0 { return }
 
@@ -159,22 +218,22 @@ fn World.share(edit self, group: Group, offered: [F64]) {
     if group.has_deal(@deals[d]) { @deal_left[d] * matched / spare } else { 0.0 }
   })
 
-  fees = total(@deals.size, d => @deals[d].fee() * taken[d])
+  fees = total(@deals.size, d => @deals[d].hourly_fee() * taken[d])
 
   var payments = 0.0
   for r, run in copy @runs {
     if not group.has_run(run) { continue }
     covered = offered[r] * matched / wanted
-    rate = min(fees / matched, list_rate(@runs, run, group))
-    paid = rate * group.measure(run) * covered
+    rate = min(fees / matched, @list_rate(run, group))
+    paid = rate * group.measure(run, @prices) * covered
     payments += paid
     @run_left[r] -= covered
 
     edit costs = @costs[Int(run.team)]
-    costs.on_demand -= run.list_cost() * covered
+    costs.on_demand -= run.list_cost(@prices) * covered
     if group.team is none {
       costs.borrowed += paid
-      costs.borrowed_savings += run.list_cost() * covered - paid
+      costs.borrowed_savings += run.list_cost(@prices) * covered - paid
     } else {
       costs.own += paid
     }
@@ -183,22 +242,27 @@ fn World.share(edit self, group: Group, offered: [F64]) {
   for d, deal in copy @deals {
     @deal_left[d] -= taken[d]
     if fees > 0 {
-      @costs[Int(deal.team)].wasted -= payments * deal.fee() * taken[d] / fees
+      @costs[Int(deal.team)].wasted -= payments * deal.hourly_fee() * taken[d] / fees
     }
   }
 }
 
 fn World.share_all(edit self, group: Group) { @share(group, copy @run_left) }
 
-fn expected(all_deals: [Deal], all_runs: [Run]) -> List<Costs> {
+fn Month.expected(self) -> List<Costs> {
   var costs = List.filled(Team.all.size, Costs {})
-  for hour in 0..3 {
-    deals = all_deals.filter(deal => deal.first <= hour <= deal.last)
-    runs = all_runs.filter(run => run.hour == hour)
-    for deal in deals { costs[Int(deal.team)].wasted += deal.fee() }
-    for run in runs { costs[Int(run.team)].on_demand += run.list_cost() }
+  for hour in @period.first..=@period.last {
+    deals = @deals.filter(deal => deal.term.first() <= hour <= deal.term.last())
+    runs = @runs.filter(run => run.hour == hour and run.list_cost(@prices) > 0)
+    for deal in deals { costs[Int(deal.team)].wasted += deal.hourly_fee() }
+    for run in runs {
+      costs[Int(run.team)].list_cost += run.list_cost(@prices)
+      costs[Int(run.team)].on_demand += run.list_cost(@prices)
+    }
+
     deal_left = List.filled(deals.size, 1.0)
-    var world = World { deals, runs, deal_left, run_left: List.filled(runs.size, 1.0), costs }
+    run_left = List.filled(runs.size, 1.0)
+    var world = World { prices: @prices, deals, runs, deal_left, run_left, costs }
 
     families = [Model.small, Model.eastern, Model.compute]
     for team in Team.all {
@@ -220,48 +284,84 @@ fn expected(all_deals: [Deal], all_runs: [Run]) -> List<Costs> {
   costs
 }
 
-test "every amount is within a cent of the model's" (deals: List<Deal>, runs: List<Run>) {
-  statement = actual(deals, runs)
+fn expect_agreement(month: Month) {
+  statement = month.statement()
   var bill = 0.0
-  for team, costs in expected(deals, runs) {
+  for team, costs in month.expected() {
     cost = costs.on_demand + costs.own + costs.borrowed + costs.wasted
     bill += cost
     row = statement.teams.first_where(row => row.team == Team.all[team].name) else {
-      expect cost == 0
+      expect cost == 0 and costs.list_cost == 0
       continue
     }
 
+    // These are rounded up or down, so that they add up.
     expect (F64(row.charge.on_demand) - costs.on_demand).abs() < 0.01
     expect (F64(row.charge.own) - costs.own).abs() < 0.01
     expect (F64(row.charge.borrowed) - costs.borrowed).abs() < 0.01
     expect (F64(row.charge.wasted) - costs.wasted).abs() < 0.01
     expect (F64(row.charge.cost) - cost).abs() < 0.01
-    expect (F64(row.charge.borrowed_savings) - costs.borrowed_savings).abs() < 0.01
+
+    // These go to the nearest cent.
+    expect (F64(row.charge.list_cost) - costs.list_cost).abs() < 0.0051
+    expect (F64(row.charge.borrowed_savings) - costs.borrowed_savings).abs() < 0.0051
   }
 
   expect (F64(statement.bill) - bill).abs() < 0.0051
   expect statement.total().cost == statement.bill
 }
 
-test "the order of the input doesn't move a cent" (deals: List<Deal>, runs: List<Run>) {
-  expect actual(deals, runs) == actual(deals, runs, is_reversed: true)
+test "every amount is within a cent of the model's" (month: Month) { expect_agreement(month) }
+
+// Generated months are mostly small, and teams seldom compete in them. This one is crowded.
+test "so is every amount of a busy month" (seed: u64) { expect_agreement(busy_month(seed)) }
+
+fn busy_month(seed: u64) -> Month {
+  var rng = random.new(seed)
+  prices = Prices.all[rng.below(2)]
+
+  // A fee is about what a few machines list at, so that most commitments save money.
+  most_fee = if prices is :round { 10_000 } else { 20 }
+  deals = List.filled_by(8, _ => {
+    first = rng.below(3) - 1
+    span = Span { first, last: first + rng.below(3) }
+    term = Term { span, is_old: rng.below(2) == 0, is_long: rng.below(2) == 0 }
+    reserve = Cover.reserve(Model.all[rng.below(5)], 1 + rng.below(7))
+    cover = if rng.below(3) == 0 { Cover.spend(:odd(rng.below(5000))) } else { reserve }
+    Deal { team: Team.all[rng.below(3)], term, fee: :odd(rng.below(most_fee)), cover }
+  })
+
+  runs = List.filled_by(24, _ => Run {
+    hour: rng.below(3),
+    team: Team.all[rng.below(3)],
+    model: Model.all[rng.below(5)],
+    quantity: :metered(rng.below(300)),
+  })
+
+  Month { prices, period: Span { first: rng.below(3) - 1, last: 1 + rng.below(3) }, deals, runs }
 }
 
-test "hours that are billed together cost what they do apart" (deals: List<Deal>, runs: List<Run>) {
-  apart = [hours(0, 1), hours(1, 2), hours(2, 3)].sum(period => actual(deals, runs, period).bill)
-  expect (actual(deals, runs).bill - apart).abs() <= 0.02  // Each of four bills is rounded.
+test "the order of the input doesn't move a cent" (month: Month, seed: u64) {
+  for tried in [month, busy_month(seed)] {
+    expect tried.statement() == tried.ledger(is_reversed: true).statement()
+  }
 }
 
-test "sharing leaves no team worse off than it would be alone" (
-  deals: List<Deal>,
-  runs: List<Run>,
-) {
-  for row in actual(deals, runs).teams {
-    alone = actual(
-      deals.filter(deal => deal.team.name == row.team),
-      runs.filter(run => run.team.name == row.team),
-    )
+test "hours that are billed together cost what they do apart" (month: Month) {
+  together = Month { ..month, period: Span { first: 0, last: 2 } }.statement().bill
+  apart = [0, 1, 2].sum(hour => {
+    Month { ..month, period: Span { first: hour, last: hour } }.statement().bill
+  })
 
-    expect row.charge.cost <= alone.bill + 0.01
+  expect (together - apart).abs() <= 0.02  // Each of four bills is rounded.
+}
+
+test "sharing leaves no team worse off than it would be alone" (month: Month, seed: u64) {
+  for tried in [month, busy_month(seed)] {
+    for row in tried.statement().teams {
+      deals = tried.deals.filter(deal => deal.team.name == row.team)
+      runs = tried.runs.filter(run => run.team.name == row.team)
+      expect row.charge.cost <= Month { ..tried, deals, runs }.statement().bill + 0.01
+    }
   }
 }
