@@ -35,6 +35,17 @@ pub fn Period.of(start: Hour, end: Hour) -> Period? {
 
 pub fn Period.has(self, hour: Hour) -> Bool { @start.number <= hour.number < @end.number }
 
+// Counts the hours from `start` up to `end` that are in the period, one at a time.
+spec fn count_in(period: Period, start: Int, end: Int) -> Int {
+  claim result == max(0, min(end, period.end.number) - max(start, period.start.number))
+  decreases end - start
+
+  if end <= start { return 0 }
+  count_in(period, start, end - 1) + Int(period.start.number <= end - 1 < period.end.number)
+}
+
 pub fn Period.hours_shared_with(self, other: Period) -> Size {
+  claim result == count_in(other, @start.number, @end.number)
+
   max(0, min(@end.number, other.end.number) - max(@start.number, other.start.number))
 }
