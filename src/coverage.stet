@@ -11,6 +11,17 @@ pub type Source = own | borrowed
 // Usage that commitments have covered, at list price, and what the team pays for it instead.
 pub data Covered { list_cost: Nanos = 0, paid: Nanos = 0 }
 
+// What usage took to get its discount: size units from reservations, and dollars at list price from
+// spend commitments.
+spec data Taken { units: Int = 0, dollars: Int = 0 }
+
+spec fn Taken.plus(self, kind: Kind, amount: Int) -> Taken {
+  match kind {
+    :reservation => Taken { ..self, units: @units + amount }
+    :spend => Taken { ..self, dollars: @dollars + amount }
+  }
+}
+
 // All that one team ran of one machine family in one region. `family` stands for both.
 pub type Demand {
   pub readonly team: Size,
@@ -19,12 +30,35 @@ pub type Demand {
   pub readonly list_cost: Nanos,
   pub readonly own: Covered = Covered {},
   pub readonly borrowed: Covered = Covered {},
+  own_taken: ProofOnly<Taken> = proof_only(Taken {}),
+  borrowed_taken: ProofOnly<Taken> = proof_only(Taken {}),
 }
   claim @units > 0 and @list_cost > 0
   // No usage is discounted twice.
   claim @own.list_cost + @borrowed.list_cost <= @list_cost
   // A discount never costs more than the list price would.
   claim @own.paid <= @own.list_cost and @borrowed.paid <= @borrowed.list_cost
+  // No discount comes from nowhere.
+  claim is_backed(@own, @own_taken, @units, @list_cost)
+  claim is_backed(@borrowed, @borrowed_taken, @units, @list_cost)
+
+// True if `covered` is the dollars that were taken, and at most what the units that were taken are
+// worth, to usage with these `units` and this `list_cost`.
+spec fn is_backed(covered: Covered, taken: Taken, units: Int, list_cost: Int) -> Bool {
+  0 <= taken.dollars <= covered.list_cost
+    and taken.units >= 0
+    and (covered.list_cost - taken.dollars) * units <= taken.units * list_cost
+}
+
+// Returns how much it took from commitments of this kind and source, in their own measure.
+pub spec fn Demand.taken(self, kind: Kind, source: Source) -> Int {
+  taken: Taken = if source is :own { @own_taken } else { @borrowed_taken }
+  if kind is :reservation { taken.units } else { taken.dollars }
+}
+
+pub spec fn Demand.is_untouched(self) -> Bool {
+  @uncovered() == @list_cost and @own_taken == Taken {} and @borrowed_taken == Taken {}
+}
 
 pub fn Demand.new(team: Size, family: Size, units: Nanos, list_cost: Nanos) -> Demand {
   require units > 0, list_cost > 0
@@ -52,18 +86,47 @@ pub fn Demand.worth(self, kind: Kind, amount: Nanos) -> Nanos {
   require amount <= @wanted(kind)
   claim result <= @uncovered()
   claim if amount == @wanted(kind) { result == @uncovered() }
+  claim if kind is :spend { result == amount } else { result * @units <= amount * @list_cost } by {
+    if kind is :reservation and amount > 0 {
+      at_most_pro_rata(result, amount, @uncovered(), @wanted(kind), @units, @list_cost)
+    }
+  }
 
   if amount == 0 { 0 } else { portion(@uncovered(), amount, @wanted(kind)) }
 }
 
-// True if this is `before`, with perhaps more of it covered from `source`.
-pub spec fn Demand.follows(self, before: Demand, source: Source) -> Bool {
+// Rounding what's wanted up, and what it's worth down, can't make a unit worth more than its share.
+proof fn at_most_pro_rata(
+  worth: Int,
+  amount: Int,
+  uncovered: Int,
+  wanted: Int,
+  units: Int,
+  list_cost: Int,
+) {
+  require worth >= 0, uncovered > 0, list_cost > 0
+  require worth * wanted <= uncovered * amount, units * uncovered <= wanted * list_cost
+  claim worth * units <= amount * list_cost
+
+  prove worth * (units * uncovered) <= worth * (wanted * list_cost)
+  prove (worth * wanted) * list_cost <= (uncovered * amount) * list_cost
+  prove (worth * units) * uncovered <= (amount * list_cost) * uncovered
+}
+
+// True if this is `before`, with perhaps more of it covered by commitments of this kind and source.
+pub spec fn Demand.follows(self, before: Demand, kind: Kind, source: Source) -> Bool {
   @team == before.team
     and @family == before.family
     and @units == before.units
     and @list_cost == before.list_cost
     and @uncovered() <= before.uncovered()
-    and if source is :own { @borrowed == before.borrowed } else { @own == before.own }
+    and (if source is :own { @borrowed == before.borrowed } else { @own == before.own })
+    and every other_kind: Kind {
+      every other_source: Source {
+        @taken(other_kind, other_source) == before.taken(other_kind, other_source)
+          or (other_kind == kind and other_source == source and before.uncovered() > 0)
+      }
+    }
 }
 
 // Covers usage with `amount` of a commitment. The team pays `fee` for it, or the list price if
@@ -72,13 +135,20 @@ pub fn Demand.cover(edit self, kind: Kind, source: Source, amount: Nanos, fee: N
   require amount <= @wanted(kind)
   claim result <= fee and @paid() == (old self).paid() + result
   claim @uncovered() == (old self).uncovered() - (old self).worth(kind, amount)
-  claim @follows(old self, source) and @wanted(kind) <= (old self).wanted(kind)
+  claim @taken(kind, source) == (old self).taken(kind, source) + amount
+  claim @follows(old self, kind, source) and @wanted(kind) <= (old self).wanted(kind)
 
   list_cost = @worth(kind, amount)
   paid = min(fee, list_cost)
   edit covered = if source is :own { @own } else { @borrowed }
   covered.list_cost += list_cost
   covered.paid += paid
+
+  match source {
+    :own => @own_taken = proof_only(@own_taken.plus(kind, amount))
+    :borrowed => @borrowed_taken = proof_only(@borrowed_taken.plus(kind, amount))
+  }
+
   paid
 }
 

@@ -136,7 +136,7 @@ type Ranks { teams: List<Size>, families: List<Size> }
 // Returns the commitments that are in force in this hour, each with its full capacity.
 fn supplies(holdings: [Holding], hour: Hour, ranks: Ranks) -> List<Supply> {
   claim result.sum(supply => supply.earned) == 0
-  claim every supply in result { supply.spare() == supply.capacity }
+  claim every supply in result { supply.spare() == supply.capacity and supply.earned == 0 }
 
   // An hour has just the capacity that was bought for it, whatever other hours left unused.
   claim result.sum(supply => supply.capacity)
@@ -154,7 +154,7 @@ fn supplies(holdings: [Holding], hour: Hour, ranks: Ranks) -> List<Supply> {
 
 fn demands(usage: HourOfUsage, ranks: Ranks) -> List<Demand> {
   claim result.sum(demand => demand.paid()) == 0
-  claim every demand in result { demand.uncovered() == demand.list_cost }
+  claim every demand in result { demand.is_untouched() }
 
   var found = List<Demand>()
   for (team, family), used in usage.by_team_and_family {

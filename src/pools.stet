@@ -13,18 +13,18 @@ pub spec fn Market.imbalance(self) -> Int {
   @demands.sum(demand => demand.paid()) - @supplies.sum(supply => supply.earned)
 }
 
-// True if this is `before`, after some sharing from `source` alone.
-pub spec fn Market.follows(self, before: Market, source: Source) -> Bool {
+// True if this is `before`, after some sharing of this kind and source alone.
+pub spec fn Market.follows(self, before: Market, kind: Kind, source: Source) -> Bool {
   supplies_follow(@supplies, before.supplies, source)
-    and demands_follow(@demands, before.demands, source)
+    and demands_follow(@demands, before.demands, kind, source)
 }
 
 spec fn supplies_follow(now: [Supply], before: [Supply], source: Source) -> Bool {
   now.size == before.size and every at in 0..now.size { now[at].follows(before[at], source) }
 }
 
-spec fn demands_follow(now: [Demand], before: [Demand], source: Source) -> Bool {
-  now.size == before.size and every at in 0..now.size { now[at].follows(before[at], source) }
+spec fn demands_follow(now: [Demand], before: [Demand], kind: Kind, source: Source) -> Bool {
+  now.size == before.size and every at in 0..now.size { now[at].follows(before[at], kind, source) }
 }
 
 // True if the pool's supplies are used up, or its demands are all covered.
@@ -47,7 +47,7 @@ pub fn Market.spares(self, pool: Pool) -> List<Nanos> {
 // back in proportion.
 pub fn Market.share(edit self, pool: Pool, wants: [Nanos]) {
   require wants.size == pool.demands.size
-  claim @imbalance() == (old self).imbalance() and @follows(old self, pool.source)
+  claim @imbalance() == (old self).imbalance() and @follows(old self, pool.kind, pool.source)
   claim if wants == (old self).wants(pool) { @is_settled(pool) }
 
   spares = @spares(pool)
@@ -65,7 +65,7 @@ pub fn Market.share(edit self, pool: Pool, wants: [Nanos]) {
 
 // Shares until one side of the pool runs out.
 pub fn Market.settle(edit self, pool: Pool) {
-  claim @imbalance() == (old self).imbalance() and @follows(old self, pool.source)
+  claim @imbalance() == (old self).imbalance() and @follows(old self, pool.kind, pool.source)
   claim @is_settled(pool)
 
   @share(pool, @wants(pool))
@@ -74,7 +74,7 @@ pub fn Market.settle(edit self, pool: Pool) {
 // Returns what the demands paid in all.
 fn cover(edit demands: [Demand], pool: Pool, amounts: [Nanos], fees: [Nanos]) -> Nanos {
   claim demands.sum(demand => demand.paid()) == (old demands).sum(demand => demand.paid()) + result
-  claim demands_follow(demands, old demands, pool.source)
+  claim demands_follow(demands, old demands, pool.kind, pool.source)
   claim every k, at in pool.demands {
     at < demands.size
       and if amounts[k] == (old demands)[at].wanted(pool.kind) { demands[at].uncovered() == 0 }

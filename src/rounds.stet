@@ -1,16 +1,8 @@
 // Decides which commitments meet which usage in an hour, and in what order.
 import ./coverage { Demand, Kind, Source, Supply }
 import ./pools { Market, Pool }
+import ./rules { is_eligible, is_untouched, narrowest_comes_first, nothing_idles, own_comes_first }
 import ./shares { Nanos, split }
-
-spec fn is_eligible(demand: Demand, supply: Supply) -> Bool {
-  supply.family is none or supply.family == demand.family
-}
-
-spec fn is_untouched(market: Market) -> Bool {
-  (every supply in market.supplies { supply.spare() == supply.capacity })
-    and every demand in market.demands { demand.uncovered() == demand.list_cost }
-}
 
 // Applies the hour's commitments. Each team uses its own before any are lent, and within each of
 // those two stages the narrowest go first.
@@ -29,22 +21,9 @@ pub fn apply(edit market: Market) {
     demand.list_cost == (old market).demands[at].list_cost
   }
 
-  // Wherever a team has a commitment and usage that's eligible for it, the team used all of that
-  // commitment itself, or covered all of that usage itself.
-  claim every supply in market.supplies {
-    every demand in market.demands {
-      if demand.team == supply.team and is_eligible(demand, supply) {
-        supply.kept == supply.capacity or demand.own.list_cost == demand.list_cost
-      }
-    }
-  }
-
-  // No commitment sits idle while usage that it could cover pays list price.
-  claim every supply in market.supplies {
-    every demand in market.demands {
-      if is_eligible(demand, supply) { supply.spare() == 0 or demand.uncovered() == 0 }
-    }
-  }
+  claim own_comes_first(market)
+  claim narrowest_comes_first(market)
+  claim nothing_idles(market)
 
   run_round(edit market, :reservation, :own)
   spend_beyond_reservations(edit market)
@@ -69,7 +48,7 @@ spec fn is_done(market: Market, kind: Kind, source: Source) -> Bool {
 }
 
 fn run_round(edit market: Market, kind: Kind, source: Source) {
-  claim market.imbalance() == (old market).imbalance() and market.follows(old market, source)
+  claim market.imbalance() == (old market).imbalance() and market.follows(old market, kind, source)
   claim is_done(market, kind, source)
 
   for _, pool in find_pools(market, kind, source) { market.settle(pool) }
@@ -78,7 +57,7 @@ fn run_round(edit market: Market, kind: Kind, source: Source) {
 // Puts each team's spend commitments first to the usage that no spare reservation would reach.
 // Otherwise they could crowd out a reservation, while other usage went at list price.
 fn spend_beyond_reservations(edit market: Market) {
-  claim market.imbalance() == (old market).imbalance() and market.follows(old market, :own)
+  claim market.imbalance() == (old market).imbalance() and market.follows(old market, :spend, :own)
 
   wants = beyond_reservations(market)
   for _, pool in find_pools(market, :spend, :own) {
