@@ -8,6 +8,14 @@ pub type Kind = reservation | spend
 // Whether the commitment and the usage belong to the same team.
 pub type Source = own | borrowed
 
+// A way for capacity to get from commitments to usage. There are no others, so a reservation
+// reaches only its own family, and what counts as a team's own comes only from that team.
+pub type Route =
+  | own_reservations(team: Size, family: Size)
+  | own_spend(team: Size)
+  | lent_reservations(family: Size)
+  | lent_spend
+
 // Usage that commitments have covered, at list price, and what the team pays for it instead.
 pub data Covered { list_cost: Nanos = 0, paid: Nanos = 0 }
 
@@ -54,6 +62,32 @@ spec fn is_backed(covered: Covered, taken: Taken, units: Int, list_cost: Int) ->
 pub spec fn Demand.taken(self, kind: Kind, source: Source) -> Int {
   taken: Taken = if source is :own { @own_taken } else { @borrowed_taken }
   if kind is :reservation { taken.units } else { taken.dollars }
+}
+
+pub spec fn Demand.route(self, kind: Kind, source: Source) -> Route {
+  match (kind, source) {
+    (:reservation, :own) => :own_reservations(@team, @family)
+    (:spend, :own) => :own_spend(@team)
+    (:reservation, :borrowed) => :lent_reservations(@family)
+    (:spend, :borrowed) => :lent_spend
+  }
+}
+
+pub spec fn Demand.taken_by(self, route: Route) -> Int {
+  match route {
+    :own_reservations(team, family) => if @team == team and @family == family {
+      @taken(:reservation, :own)
+    } else {
+      0
+    }
+    :own_spend(team) => if @team == team { @taken(:spend, :own) } else { 0 }
+    :lent_reservations(family) => if @family == family {
+      @taken(:reservation, :borrowed)
+    } else {
+      0
+    }
+    :lent_spend => @taken(:spend, :borrowed)
+  }
 }
 
 pub spec fn Demand.is_untouched(self) -> Bool {
@@ -135,7 +169,11 @@ pub fn Demand.cover(edit self, kind: Kind, source: Source, amount: Nanos, fee: N
   require amount <= @wanted(kind)
   claim result <= fee and @paid() == (old self).paid() + result
   claim @uncovered() == (old self).uncovered() - (old self).worth(kind, amount)
-  claim @taken(kind, source) == (old self).taken(kind, source) + amount
+  claim every route: Route {
+    @taken_by(route)
+      == (old self).taken_by(route) + if route == @route(kind, source) { amount } else { 0 }
+  }
+
   claim @follows(old self, kind, source) and @wanted(kind) <= (old self).wanted(kind)
 
   list_cost = @worth(kind, amount)
@@ -180,6 +218,19 @@ pub fn Supply.kind(self) -> Kind {
 
 pub fn Supply.spare(self) -> Nanos { @capacity - @kept - @lent }
 
+pub spec fn Supply.route(self, source: Source) -> Route {
+  match (@family, source) {
+    (some(family), :own) => :own_reservations(@team, family)
+    (none, :own) => :own_spend(@team)
+    (some(family), :borrowed) => :lent_reservations(family)
+    (none, :borrowed) => :lent_spend
+  }
+}
+
+pub spec fn Supply.given_by(self, route: Route) -> Int {
+  if route == @route(:own) { @kept } else if route == @route(:borrowed) { @lent } else { 0 }
+}
+
 // Returns the part of the fee that goes with the next `amount` of capacity.
 pub fn Supply.fee_for(self, amount: Nanos) -> Nanos {
   require amount <= @spare()
@@ -204,6 +255,10 @@ pub fn Supply.give(edit self, source: Source, amount: Nanos, payment: Nanos) {
   require amount <= @spare(), payment <= @fee_for(amount)
   claim @spare() == (old self).spare() - amount and @earned == old @earned + payment
   claim @follows(old self, source)
+  claim every route: Route {
+    @given_by(route)
+      == (old self).given_by(route) + if route == @route(source) { amount } else { 0 }
+  }
 
   match source {
     :own => @kept += amount

@@ -1,5 +1,5 @@
 // Shares some commitments among some usage, with every member taking part in proportion.
-import ./coverage { Demand, Kind, Source, Supply }
+import ./coverage { Demand, Kind, Route, Source, Supply }
 import ./shares { Nanos, split }
 
 // Every commitment and all the usage of one hour.
@@ -11,6 +11,27 @@ pub data Pool { kind: Kind, source: Source, supplies: List<Size>, demands: List<
 // Returns how much more usage has paid than commitments have earned, which should always be 0.
 pub spec fn Market.imbalance(self) -> Int {
   @demands.sum(demand => demand.paid()) - @supplies.sum(supply => supply.earned)
+}
+
+// Returns how much more usage has taken by this route than commitments have given. That too should
+// always be 0.
+pub spec fn Market.excess(self, route: Route) -> Int {
+  @demands.sum(demand => demand.taken_by(route)) - @supplies.sum(supply => supply.given_by(route))
+}
+
+pub spec fn Market.has_same_excess(self, before: Market) -> Bool {
+  every route: Route { @excess(route) == before.excess(route) }
+}
+
+// True if each of the pool's supplies may cover each of its demands.
+pub spec fn Market.allows(self, pool: Pool) -> Bool {
+  every i in pool.supplies {
+    every j in pool.demands {
+      i < @supplies.size
+        and j < @demands.size
+        and @supplies[i].route(pool.source) == @demands[j].route(pool.kind, pool.source)
+    }
+  }
 }
 
 // True if this is `before`, after some sharing of this kind and source alone.
@@ -47,6 +68,8 @@ pub fn Market.spares(self, pool: Pool) -> List<Nanos> {
 // back in proportion.
 pub fn Market.share(edit self, pool: Pool, wants: [Nanos]) {
   require wants.size == pool.demands.size
+  proved require @allows(pool)
+  claim @has_same_excess(old self)
   claim @imbalance() == (old self).imbalance() and @follows(old self, pool.kind, pool.source)
   claim if wants == (old self).wants(pool) { @is_settled(pool) }
 
@@ -54,17 +77,22 @@ pub fn Market.share(edit self, pool: Pool, wants: [Nanos]) {
   matched = min(spares.sum(), wants.sum())
   if matched == 0 { return }
 
+  spec route = @supplies[pool.supplies[0]].route(pool.source)
+  prove route == @demands[pool.demands[0]].route(pool.kind, pool.source)
+
   given = split(matched, spares)
   received = split(matched, wants)
 
   // The commitments may have different rates, so all of the usage pays their average.
   fees = List.filled_by(given.size, k => @supplies[pool.supplies[k]].fee_for(given[k]))
-  paid = cover(edit @demands, pool, received, fees: split(fees.sum(), received))
-  give(edit @supplies, pool, given, payments: split(paid, fees))
+  paid = cover(edit @demands, pool, proof_only(route), received, fees: split(fees.sum(), received))
+  give(edit @supplies, pool, proof_only(route), given, payments: split(paid, fees))
 }
 
 // Shares until one side of the pool runs out.
 pub fn Market.settle(edit self, pool: Pool) {
+  proved require @allows(pool)
+  claim @has_same_excess(old self)
   claim @imbalance() == (old self).imbalance() and @follows(old self, pool.kind, pool.source)
   claim @is_settled(pool)
 
@@ -72,7 +100,24 @@ pub fn Market.settle(edit self, pool: Pool) {
 }
 
 // Returns what the demands paid in all.
-fn cover(edit demands: [Demand], pool: Pool, amounts: [Nanos], fees: [Nanos]) -> Nanos {
+fn cover(
+  edit demands: [Demand],
+  pool: Pool,
+  route: ProofOnly<Route>,
+  amounts: [Nanos],
+  fees: [Nanos],
+) -> Nanos {
+  proved require amounts.size == pool.demands.size
+  proved require every at in pool.demands {
+    at < demands.size and demands[at].route(pool.kind, pool.source) == route
+  }
+
+  claim every other: Route {
+    demands.sum(demand => demand.taken_by(other))
+      == (old demands).sum(demand => demand.taken_by(other))
+        + if other == route { amounts.sum() } else { 0 }
+  }
+
   claim demands.sum(demand => demand.paid()) == (old demands).sum(demand => demand.paid()) + result
   claim demands_follow(demands, old demands, pool.kind, pool.source)
   claim every k, at in pool.demands {
@@ -92,8 +137,25 @@ fn cover(edit demands: [Demand], pool: Pool, amounts: [Nanos], fees: [Nanos]) ->
   paid
 }
 
-fn give(edit supplies: [Supply], pool: Pool, amounts: [Nanos], payments: [Nanos]) {
+fn give(
+  edit supplies: [Supply],
+  pool: Pool,
+  route: ProofOnly<Route>,
+  amounts: [Nanos],
+  payments: [Nanos],
+) {
   require payments.size == pool.supplies.size
+  proved require amounts.size == pool.supplies.size
+  proved require every at in pool.supplies {
+    at < supplies.size and supplies[at].route(pool.source) == route
+  }
+
+  claim every other: Route {
+    supplies.sum(supply => supply.given_by(other))
+      == (old supplies).sum(supply => supply.given_by(other))
+        + if other == route { amounts.sum() } else { 0 }
+  }
+
   claim supplies.sum(supply => supply.earned)
     == (old supplies).sum(supply => supply.earned) + payments.sum()
   claim supplies_follow(supplies, old supplies, pool.source)

@@ -1,7 +1,10 @@
 // Decides which commitments meet which usage in an hour, and in what order.
 import ./coverage { Demand, Kind, Source, Supply }
 import ./pools { Market, Pool }
-import ./rules { is_eligible, is_untouched, narrowest_comes_first, nothing_idles, own_comes_first }
+import ./rules {
+  is_eligible, is_untouched, narrowest_comes_first, nothing_idles, own_comes_first, stays_on_route,
+  untouched_is_balanced,
+}
 import ./shares { Nanos, split }
 
 // Applies the hour's commitments. Each team uses its own before any are lent, and within each of
@@ -21,10 +24,12 @@ pub fn apply(edit market: Market) {
     demand.list_cost == (old market).demands[at].list_cost
   }
 
+  claim stays_on_route(market)
   claim own_comes_first(market)
   claim narrowest_comes_first(market)
   claim nothing_idles(market)
 
+  proof untouched_is_balanced(market)
   run_round(edit market, :reservation, :own)
   spend_beyond_reservations(edit market)
   run_round(edit market, :spend, :own)
@@ -49,6 +54,7 @@ spec fn is_done(market: Market, kind: Kind, source: Source) -> Bool {
 
 fn run_round(edit market: Market, kind: Kind, source: Source) {
   claim market.imbalance() == (old market).imbalance() and market.follows(old market, kind, source)
+  claim market.has_same_excess(old market)
   claim is_done(market, kind, source)
 
   for _, pool in find_pools(market, kind, source) { market.settle(pool) }
@@ -58,6 +64,7 @@ fn run_round(edit market: Market, kind: Kind, source: Source) {
 // Otherwise they could crowd out a reservation, while other usage went at list price.
 fn spend_beyond_reservations(edit market: Market) {
   claim market.imbalance() == (old market).imbalance() and market.follows(old market, :spend, :own)
+  claim market.has_same_excess(old market)
 
   wants = beyond_reservations(market)
   for _, pool in find_pools(market, :spend, :own) {
@@ -90,13 +97,8 @@ fn scope(kind: Kind, source: Source, team: Size, family: Size?) -> Scope {
 // Groups the commitments of one kind with the usage that they may cover.
 fn find_pools(market: Market, kind: Kind, source: Source) -> Map<Scope, Pool> {
   claim every _, pool in result { pool.kind == kind and pool.source == source }
-  claim every i, supply in market.supplies {
-    if supply.kind() == kind {
-      result.get(scope(kind, source, supply.team, supply.family)) is some(pool)
-        and pool.supplies.has(i)
-    }
-  }
-
+  claim every _, pool in result { market.allows(pool) }
+  claim every i in 0..market.supplies.size { is_pooled(i, result, market, kind, source) }
   claim every j, demand in market.demands {
     if result.get(scope(kind, source, demand.team, demand.family)) is some(pool) {
       pool.demands.has(j)
@@ -105,16 +107,58 @@ fn find_pools(market: Market, kind: Kind, source: Source) -> Map<Scope, Pool> {
 
   var pools = Map<Scope, Pool>()
   for at, supply in market.supplies {
+    invariant every key, pool in pools { is_within(key, pool, market, kind, source) }
+    invariant every i in 0..at { is_pooled(i, pools, market, kind, source) }
+
     if supply.kind() != kind { continue }
     empty = Pool { kind, source, supplies: [], demands: [] }
     pools.get_or_insert(scope(kind, source, supply.team, supply.family), empty).supplies.push(at)
   }
 
   for at, demand in market.demands {
+    invariant every key, pool in pools { is_within(key, pool, market, kind, source) }
+    invariant every i in 0..market.supplies.size { is_pooled(i, pools, market, kind, source) }
+    invariant every j, done in market.demands[..at] {
+      if pools.get(scope(kind, source, done.team, done.family)) is some(pool) {
+        pool.demands.has(j)
+      }
+    }
+
     if edit pools.get(scope(kind, source, demand.team, demand.family)) is some(pool) {
       pool.demands.push(at)
     }
   }
 
   pools
+}
+
+// True if the pool is for this round, and all of its members have the scope `key`.
+spec fn is_within(key: Scope, pool: Pool, market: Market, kind: Kind, source: Source) -> Bool {
+  pool.kind == kind
+    and pool.source == source
+    and (every i in pool.supplies {
+      market.supplies.get(i) is some(supply)
+        and supply.kind() == kind
+        and scope(kind, source, supply.team, supply.family) == key
+    })
+    and every j in pool.demands {
+      market.demands.get(j) is some(demand)
+        and scope(kind, source, demand.team, demand.family) == key
+    }
+}
+
+// True if the supply at `i` is in its scope's pool, or else is of the other kind.
+spec fn is_pooled(
+  i: Size,
+  pools: Map<Scope, Pool>,
+  market: Market,
+  kind: Kind,
+  source: Source,
+) -> Bool {
+  if market.supplies.get(i) is some(supply) and supply.kind() == kind {
+    pools.get(scope(kind, source, supply.team, supply.family)) is some(pool)
+      and pool.supplies.has(i)
+  } else {
+    true
+  }
 }

@@ -1,6 +1,6 @@
 // The rules that every hour has to keep, as the proofs state them. Nothing here runs, and nothing
 // here uses the code that forms the pools.
-import ./coverage { Demand, Supply }
+import ./coverage { Demand, Route, Supply }
 import ./pools { Market }
 
 pub spec fn is_eligible(demand: Demand, supply: Supply) -> Bool {
@@ -11,6 +11,23 @@ pub spec fn is_eligible(demand: Demand, supply: Supply) -> Bool {
 pub spec fn is_untouched(market: Market) -> Bool {
   (every supply in market.supplies { supply.spare() == supply.capacity and supply.earned == 0 })
     and every demand in market.demands { demand.is_untouched() }
+}
+
+// Usage takes just what commitments give, route by route. So a reservation covers only its own
+// family and region, and no capacity is used by two teams.
+pub spec fn stays_on_route(market: Market) -> Bool {
+  every route: Route { market.excess(route) == 0 }
+}
+
+pub proof fn untouched_is_balanced(market: Market) {
+  require is_untouched(market)
+  claim market.imbalance() == 0
+  claim stays_on_route(market)
+
+  prove every route: Route { market.excess(route) == 0 } by {
+    sum_bounds(market.demands, demand => demand.taken_by(route), 0, 0)
+    sum_bounds(market.supplies, supply => supply.given_by(route), 0, 0)
+  }
 }
 
 // Wherever a team has a commitment and usage that's eligible for it, the team used all of that
