@@ -106,6 +106,17 @@ fn add(total: Nanos, more: Nanos) -> Nanos fails Problem {
 pub fn Ledger.statement(self) -> Statement {
   claim result.adds_up()
 
+  accounts = @books().accounts
+  bill = @holdings.sum(holding => holding.fees) + accounts.sum(account => account.on_demand)
+  Statement.of(@teams.sorted_names(), accounts, bill)
+}
+
+// Each team's account before it's rounded to cents, in the order of the teams' names.
+internal data Books { accounts: List<Account> }
+
+internal fn Ledger.books(self) -> Books {
+  claim fees_carried(result.accounts) == @holdings.sum(holding => holding.fees)
+
   ranks = Ranks { teams: @teams.ranks(), families: @prices.family_ranks() }
   holdings = @holdings.sorted_by(holding => holding.id[..])
 
@@ -125,8 +136,7 @@ pub fn Ledger.statement(self) -> Statement {
     post(edit accounts, market)
   }
 
-  bill = @holdings.sum(holding => holding.fees) + accounts.sum(account => account.on_demand)
-  Statement.of(@teams.sorted_names(), accounts, bill)
+  Books { accounts }
 }
 
 // Rounding depends on the order of a Market's lists. They're sorted by these, so that the order of

@@ -284,18 +284,33 @@ fn Month.expected(self) -> List<Costs> {
   costs
 }
 
+// The library rounds shares to a billionth of a size unit, and a unit's fee may be thousands.
+fn is_near(nanos: Int, dollars: F64) -> Bool { (F64(nanos) / 1e9 - dollars).abs() < 0.00001 }
+
 fn expect_agreement(month: Month) {
-  statement = month.statement()
+  ledger = month.ledger()
+  statement = ledger.statement()
+  accounts = ledger.books().accounts
   var bill = 0.0
   for team, costs in month.expected() {
     cost = costs.on_demand + costs.own + costs.borrowed + costs.wasted
     bill += cost
-    row = statement.teams.first_where(row => row.team == Team.all[team].name) else {
+    at = statement.teams.find_where(row => row.team == Team.all[team].name) else {
       expect cost == 0 and costs.list_cost == 0
       continue
     }
 
+    // Real prices are fractions of a cent, so a mistake could hide in the rounding.
+    account = accounts[at]
+    expect is_near(account.list_cost, costs.list_cost)
+    expect is_near(account.on_demand, costs.on_demand)
+    expect is_near(account.own, costs.own)
+    expect is_near(account.borrowed, costs.borrowed)
+    expect is_near(account.wasted, costs.wasted)
+    expect is_near(account.borrowed_savings, costs.borrowed_savings)
+
     // These are rounded up or down, so that they add up.
+    row = statement.teams[at]
     expect (F64(row.charge.on_demand) - costs.on_demand).abs() < 0.01
     expect (F64(row.charge.own) - costs.own).abs() < 0.01
     expect (F64(row.charge.borrowed) - costs.borrowed).abs() < 0.01
@@ -311,10 +326,10 @@ fn expect_agreement(month: Month) {
   expect statement.total().cost == statement.bill
 }
 
-test "every amount is within a cent of the model's" (month: Month) { expect_agreement(month) }
+test "every amount agrees with the model's" (month: Month) { expect_agreement(month) }
 
 // Generated months are mostly small, and teams seldom compete in them. This one is crowded.
-test "so is every amount of a busy month" (seed: u64) { expect_agreement(busy_month(seed)) }
+test "so does every amount of a busy month" (seed: u64) { expect_agreement(busy_month(seed)) }
 
 fn busy_month(seed: u64) -> Month {
   var rng = random.new(seed)
