@@ -1,5 +1,7 @@
 // The library's front door. Make a Ledger for a billing period, add commitments and usage in any
 // order, and ask for its statement.
+part ledger_terms
+
 import ./accounts { Account, fees_carried, post }
 import ./calendar { Hour, Period }
 import ./coverage { Demand, Supply }
@@ -23,6 +25,13 @@ pub type Ledger {
   fees_and_list_cost: Nanos = 0,
   capacity: Nanos = 0,
 }
+  claim every holding in @holdings {
+    holding.team < @teams.size()
+      and holding.fees == holding.hourly_fee * holding.term.hours_shared_with(@period)
+  }
+  claim every hour, usage in @hours {
+    @period.has(hour) and every key, _ in usage.by_team_and_family { key.0 < @teams.size() }
+  }
 
 // A commitment that's in force for some of the period. `fees` is its cost for all of that time.
 type Holding {
@@ -38,10 +47,41 @@ type Holding {
 type HourOfUsage { by_team_and_family: Map<(Size, Size), Used> = Map(), units: Nanos = 0 }
 type Used { units: Nanos = 0, list_cost: Nanos = 0 }
 
-pub fn Ledger.new(period: Period, take prices: PriceList) -> Ledger { Ledger { period, prices } }
+pub fn Ledger.new(period: Period, take prices: PriceList) -> Ledger {
+  claim result.period == period and identical(result.prices, prices)
+  claim result.holdings.is_empty() and result.hours.size == 0
+
+  Ledger { period, prices }
+}
 
 // A commitment that's refused leaves the ledger as it was.
 pub fn Ledger.add_commitment(edit self, commitment: Commitment) fails Problem {
+  spec in_force = commitment.term.hours_shared_with(old @period)
+
+  claim if fails { identical(self, old self) }
+  claim @follows(old self) and identical(@hours, old @hours)
+
+  // It's held once, as it was bought, whatever its fee.
+  claim if succeeds and in_force > 0 {
+    @holdings.last() is some(holding)
+      and @holdings == old @holdings + [holding]
+      and @holds(holding, commitment)
+  } else {
+    @holdings == old @holdings
+  }
+
+  // Its fees go to the team that bought it, and to no other.
+  claim if succeeds {
+    every team: Text {
+      @fees_of(team)
+        == (old self).fees_of(team)
+          + if team == commitment.team { commitment.hourly_fee.units * in_force } else { 0 }
+    }
+  }
+
+  claim every team: Text { @list_cost_of(team) == (old self).list_cost_of(team) }
+
+  proof nothing_is_unnumbered(self)
   if @commitment_ids.has(commitment.id) { fail :repeated_commitment(commitment.id) }
 
   // One that has expired may be for a machine that no longer has a price.
@@ -66,6 +106,8 @@ pub fn Ledger.add_commitment(edit self, commitment: Commitment) fails Problem {
 
 // Returns the family that a commitment is tied to, if any, and how much it covers in an hour.
 fn hourly_capacity(commitment: Commitment, prices: PriceList) -> (Size?, Nanos) fails Problem {
+  claim if succeeds { is_benefit_of(commitment, prices, result.0, result.1) }
+
   match commitment.benefit {
     :reservation(machine, count) => {
       one = prices.load(machine, 1)
@@ -82,6 +124,40 @@ fn hourly_capacity(commitment: Commitment, prices: PriceList) -> (Size?, Nanos) 
 // Usage of the same team, machine and hour adds up. Usage that's refused leaves the ledger as it
 // was.
 pub fn Ledger.add_usage(edit self, usage: Usage) fails Problem {
+  claim if fails { identical(self, old self) }
+  claim @follows(old self) and @holdings == old @holdings
+
+  // It's counted once, under its own hour, team and family.
+  claim if succeeds {
+    @prices.load(usage.machine, usage.quantity) returns added and every hour: Hour {
+      every team: Text {
+        every family: Size {
+          now = @used(hour, team, family)
+          before = (old self).used(hour, team, family)
+          if hour == usage.hour
+              and team == usage.team
+              and family == added.family
+              and added.list_cost > 0 {
+            now.units == before.units + added.units
+              and now.list_cost == before.list_cost + added.list_cost
+          } else {
+            now == before
+          }
+        }
+      }
+    }
+  }
+
+  claim if succeeds {
+    @prices.load(usage.machine, usage.quantity) returns added and every team: Text {
+      @list_cost_of(team)
+        == (old self).list_cost_of(team) + if team == usage.team { added.list_cost } else { 0 }
+    }
+  }
+
+  claim every team: Text { @fees_of(team) == (old self).fees_of(team) }
+
+  proof nothing_is_unnumbered(self)
   if not @period.has(usage.hour) { fail :outside_period }
   load = @prices.load(usage.machine, usage.quantity)
   fees_and_list_cost = add(@fees_and_list_cost, load.list_cost)
@@ -96,6 +172,19 @@ pub fn Ledger.add_usage(edit self, usage: Usage) fails Problem {
   edit used = hour.by_team_and_family.get_or_insert((team, load.family), Used {})
   used.units += load.units
   used.list_cost += load.list_cost
+
+  spec earlier = (old @hours).get(usage.hour) else HourOfUsage {}
+  prove every number: Size {
+    @hours[usage.hour].list_cost_of(number)
+      == earlier.list_cost_of(number) + if number == team { load.list_cost } else { 0 }
+  }
+
+  prove every number: Size {
+    team_list_cost(@hours, number)
+      == team_list_cost(old @hours, number) + if number == team { load.list_cost } else { 0 }
+  }
+
+  prove every other: Text { other == usage.team or @teams.find(other) != team }
 }
 
 fn add(total: Nanos, more: Nanos) -> Nanos fails Problem {

@@ -22,6 +22,11 @@ pub spec fn PriceList.family_of(self, machine: Machine) -> Size? {
   @families.find((machine.region, machine.family))
 }
 
+// Returns a machine's size in billionths of a unit, if it has a price.
+pub spec fn PriceList.units_of(self, machine: Machine) -> Int? {
+  @entries.get(machine)?.units.units
+}
+
 pub proof fn families_differ(prices: PriceList, a: Machine, b: Machine) {
   require prices.family_of(a) is not none
   claim (prices.family_of(a) == prices.family_of(b))

@@ -1,0 +1,79 @@
+// The terms that the ledger's claims use. Nothing here runs.
+part of ledger
+
+// Returns what a team has run of a family in an hour.
+spec fn Ledger.used(self, hour: Hour, team: Text, family: Size) -> Used {
+  number = @teams.find(team) else return Used {}
+  @hours.get(hour)?.by_team_and_family.get((number, family)) else Used {}
+}
+
+// Returns the list cost of all of a team's usage.
+spec fn Ledger.list_cost_of(self, team: Text) -> Int {
+  number = @teams.find(team) else return 0
+  team_list_cost(@hours, number)
+}
+
+spec fn team_list_cost(hours: Map<Hour, HourOfUsage>, team: Int) -> Int {
+  hours.entry_list().sum(entry => entry.value.list_cost_of(team))
+}
+
+spec fn HourOfUsage.list_cost_of(self, team: Int) -> Int {
+  @by_team_and_family.entry_list()
+    .sum(entry => if entry.key.0 == team { entry.value.list_cost } else { 0 })
+}
+
+// Returns the fees of all of a team's commitments, for their hours in the period.
+spec fn Ledger.fees_of(self, team: Text) -> Int {
+  number = @teams.find(team) else return 0
+  team_fees(@holdings, number)
+}
+
+spec fn team_fees(holdings: [Holding], team: Int) -> Int {
+  holdings.sum(holding => if holding.team == team { holding.fees } else { 0 })
+}
+
+// True if this is `before`, with perhaps more teams.
+spec fn Ledger.follows(self, before: Ledger) -> Bool {
+  @period == before.period and identical(@prices, before.prices) and every team: Text {
+    before.teams.find(team) is none or @teams.find(team) == before.teams.find(team)
+  }
+}
+
+// True if the holding has the commitment's own team, term, fee and benefit.
+spec fn Ledger.holds(self, holding: Holding, commitment: Commitment) -> Bool {
+  @teams.find(commitment.team) == holding.team
+    and holding.term == commitment.term
+    and holding.hourly_fee == commitment.hourly_fee.units
+    and is_benefit_of(commitment, @prices, holding.family, holding.capacity)
+}
+
+// A reservation covers `count` machines' units in their family. A spend commitment covers any
+// family, up to the list cost that its fee would pay for at the discount.
+spec fn is_benefit_of(
+  commitment: Commitment,
+  prices: PriceList,
+  family: Size?,
+  capacity: Int,
+) -> Bool {
+  match commitment.benefit {
+    :reservation(machine, count) => {
+      prices.units_of(machine) is some(units)
+        and family is not none
+        and family == prices.family_of(machine)
+        and capacity == units * count
+    }
+    :spend(discount) => {
+      whole = 100 * 1_000_000_000
+      family is none and capacity == commitment.hourly_fee.units * whole / (whole - discount.units)
+    }
+  }
+}
+
+// A team that has no number yet has no usage and no fees.
+proof fn nothing_is_unnumbered(ledger: Ledger) {
+  claim team_list_cost(ledger.hours, ledger.teams.size()) == 0
+  claim team_fees(ledger.holdings, ledger.teams.size()) == 0
+
+  next = ledger.teams.size()
+  prove every entry in ledger.hours.entry_list() { entry.value.list_cost_of(next) == 0 }
+}
