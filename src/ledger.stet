@@ -10,6 +10,7 @@ import ./numbering { Numbering }
 import ./pools { Market }
 import ./prices { PriceList }
 import ./rounds
+import ./rules { Offer, UsageLine, keeps_every_rule, offers, usage_lines }
 import ./shares { Nanos }
 import ./statements { Statement }
 
@@ -200,21 +201,27 @@ pub fn Ledger.statement(self) -> Statement {
   Statement.of(@teams.sorted_names(), accounts, bill)
 }
 
-// Each team's account before it's rounded to cents, in the order of the teams' names.
-internal data Books { accounts: List<Account> }
+// Each team's account before it's rounded to cents, in the order of the teams' names. The
+// proofs also keep the markets that were posted to them, one for each hour that had usage.
+internal data Books { accounts: List<Account>, markets: ProofOnly<List<Market>> }
 
 internal fn Ledger.books(self) -> Books {
   claim fees_carried(result.accounts) == @holdings.sum(holding => holding.fees)
+  claim @is_settled_by(result.markets)
 
-  ranks = Ranks { teams: @teams.ranks(), families: @prices.family_ranks() }
+  ranks = @ranks()
   holdings = @holdings.sorted_by(holding => holding.id[..])
 
   var accounts = List.filled(ranks.teams.size, Account {})
   for holding in holdings { accounts[ranks.teams[holding.team]].wasted += holding.fees }
 
   // An hour with no usage needs no visit, since its fees stay wasted.
+  spec var markets: [Market] = []
   for hour, usage in @hours {
     invariant fees_carried(accounts) == @holdings.sum(holding => holding.fees)
+    invariant markets.size + _rest.size() == @hours.size
+    invariant identical(_rest.entry_list(), @hours.entry_list()[markets.size..])
+    invariant every at, done in markets { settles(done, @hours.entry_list()[at], @holdings, ranks) }
 
     var market = Market {
       supplies: supplies(holdings, hour, ranks),
@@ -223,14 +230,30 @@ internal fn Ledger.books(self) -> Books {
 
     rounds.apply(edit market)
     post(edit accounts, market)
+
+    spec entry = @hours.entry_list()[markets.size]
+    prove entry.key == hour and identical(entry.value, usage)
+    proof same_offers(holdings, @holdings, hour, ranks)
+    prove settles(market, entry, @holdings, ranks)
+    spec markets += [market]
   }
 
-  Books { accounts }
+  Books { accounts, markets: proof_only(markets) }
 }
 
 // Rounding depends on the order of a Market's lists. They're sorted by these, so that the order of
 // the input can't move a cent.
 type Ranks { teams: List<Size>, families: List<Size> }
+
+fn Ledger.ranks(self) -> Ranks {
+  // No two teams share a rank, and no two families do.
+  claim @teams.is_ranking(@teams.sorted_names(), result.teams)
+  claim every j in 0..result.families.size {
+    every i in 0..j { result.families[i] != result.families[j] }
+  }
+
+  Ranks { teams: @teams.ranks(), families: @prices.family_ranks() }
+}
 
 // Returns the commitments that are in force in this hour, each with its full capacity.
 fn supplies(holdings: [Holding], hour: Hour, ranks: Ranks) -> List<Supply> {
@@ -240,6 +263,8 @@ fn supplies(holdings: [Holding], hour: Hour, ranks: Ranks) -> List<Supply> {
   // An hour has just the capacity that was bought for it, whatever other hours left unused.
   claim result.sum(supply => supply.capacity)
     == holdings.sum(holding => if holding.term.has(hour) { holding.capacity } else { 0 })
+
+  claim offers(result) == offers_in(holdings, hour, ranks)
 
   var found = List<Supply>()
   for holding in holdings {
@@ -254,6 +279,7 @@ fn supplies(holdings: [Holding], hour: Hour, ranks: Ranks) -> List<Supply> {
 fn demands(usage: HourOfUsage, ranks: Ranks) -> List<Demand> {
   claim result.sum(demand => demand.paid()) == 0
   claim every demand in result { demand.is_untouched() }
+  claim is_permutation(usage_lines(result), lines_in(usage, ranks))
 
   var found = List<Demand>()
   for (team, family), used in usage.by_team_and_family {

@@ -69,6 +69,48 @@ spec fn is_benefit_of(
   }
 }
 
+// True if there's one market for each hour that has usage, and it settles that hour.
+spec fn Ledger.is_settled_by(self, markets: [Market]) -> Bool {
+  markets.size == @hours.size and every at, market in markets {
+    settles(market, @hours.entry_list()[at], @holdings, @ranks())
+  }
+}
+
+// True if the market has just this hour's usage and commitments, and keeps the rules.
+spec fn settles(
+  market: Market,
+  hour: MapEntry<Hour, HourOfUsage>,
+  holdings: [Holding],
+  ranks: Ranks,
+) -> Bool {
+  is_permutation(usage_lines(market.demands), lines_in(hour.value, ranks))
+    and is_permutation(offers(market.supplies), offers_in(holdings, hour.key, ranks))
+    and keeps_every_rule(market)
+}
+
+spec fn lines_in(usage: HourOfUsage, ranks: Ranks) -> [UsageLine] {
+  usage.by_team_and_family.entry_list().map(entry => UsageLine {
+    team: rank_of(entry.key.0, ranks.teams),
+    family: rank_of(entry.key.1, ranks.families),
+    units: entry.value.units,
+    list_cost: entry.value.list_cost,
+  })
+}
+
+// Returns an offer for each holding that's in force in the hour, and has anything to give.
+spec fn offers_in(holdings: [Holding], hour: Hour, ranks: Ranks) -> [Offer] {
+  holdings.filter(holding => holding.term.has(hour) and holding.capacity > 0).map(holding => Offer {
+    team: rank_of(holding.team, ranks.teams),
+    family: if holding.family is some(family) { rank_of(family, ranks.families) } else { none },
+    capacity: holding.capacity,
+    fee: holding.hourly_fee,
+  })
+}
+
+spec fn rank_of(number: Size, ranks: [Size]) -> Int {
+  if number < ranks.size { ranks[number] } else { -1 }
+}
+
 // A team that has no number yet has no usage and no fees.
 proof fn nothing_is_unnumbered(ledger: Ledger) {
   claim team_list_cost(ledger.hours, ledger.teams.size()) == 0
@@ -76,4 +118,11 @@ proof fn nothing_is_unnumbered(ledger: Ledger) {
 
   next = ledger.teams.size()
   prove every entry in ledger.hours.entry_list() { entry.value.list_cost_of(next) == 0 }
+}
+
+proof fn same_offers(a: [Holding], b: [Holding], hour: Hour, ranks: Ranks) {
+  require is_permutation(a, b)
+  claim is_permutation(offers_in(a, hour, ranks), offers_in(b, hour, ranks))
+
+  permutation_filter(a, b, holding => holding.term.has(hour) and holding.capacity > 0)
 }

@@ -2,8 +2,7 @@
 import ./coverage { Demand, Kind, Source, Supply }
 import ./pools { Market, Pool }
 import ./rules {
-  is_eligible, is_untouched, narrowest_comes_first, nothing_idles, own_comes_first, stays_on_route,
-  untouched_is_balanced,
+  is_eligible, is_untouched, keeps_every_rule, offers, untouched_is_balanced, usage_lines,
 }
 import ./shares { Nanos, split }
 
@@ -11,23 +10,11 @@ import ./shares { Nanos, split }
 // those two stages the narrowest go first.
 pub fn apply(edit market: Market) {
   proved require is_untouched(market)
-  claim market.imbalance() == (old market).imbalance()
+  claim keeps_every_rule(market)
 
-  // No capacity is added to the hour's, and no usage is dropped.
-  claim market.supplies.size == (old market).supplies.size
-  claim market.demands.size == (old market).demands.size
-  claim every at, supply in market.supplies {
-    supply.capacity == (old market).supplies[at].capacity
-  }
-
-  claim every at, demand in market.demands {
-    demand.list_cost == (old market).demands[at].list_cost
-  }
-
-  claim stays_on_route(market)
-  claim own_comes_first(market)
-  claim narrowest_comes_first(market)
-  claim nothing_idles(market)
+  // No capacity is added to the hour's, no usage is dropped, and neither changes hands.
+  claim offers(market.supplies) == offers((old market).supplies)
+  claim usage_lines(market.demands) == usage_lines((old market).demands)
 
   proof untouched_is_balanced(market)
   run_round(edit market, :reservation, :own)
@@ -35,6 +22,11 @@ pub fn apply(edit market: Market) {
   run_round(edit market, :spend, :own)
   run_round(edit market, :reservation, :borrowed)
   run_round(edit market, :spend, :borrowed)
+
+  prove rules.stays_on_route(market)
+  prove rules.own_comes_first(market)
+  prove rules.narrowest_comes_first(market)
+  prove rules.nothing_idles(market)
 }
 
 spec fn meet(supply: Supply, demand: Demand, kind: Kind, source: Source) -> Bool {

@@ -3,6 +3,38 @@
 import ./coverage { Demand, Route, Supply }
 import ./pools { Market }
 
+// What a demand and a supply are, apart from what the hour does with them.
+pub spec data UsageLine { team: Int, family: Int, units: Int, list_cost: Int }
+pub spec data Offer { team: Int, family: Int?, capacity: Int, fee: Int }
+
+pub spec fn usage_lines(demands: [Demand]) -> [UsageLine] {
+  demands.map(demand => UsageLine {
+    team: demand.team,
+    family: demand.family,
+    units: demand.units,
+    list_cost: demand.list_cost,
+  })
+}
+
+pub spec fn offers(supplies: [Supply]) -> [Offer] {
+  supplies.map(supply => Offer {
+    team: supply.team,
+    family: supply.family,
+    capacity: supply.capacity,
+    fee: supply.fee,
+  })
+}
+
+pub spec fn keeps_every_rule(market: Market) -> Bool {
+  opaque
+
+  market.imbalance() == 0
+    and stays_on_route(market)
+    and own_comes_first(market)
+    and narrowest_comes_first(market)
+    and nothing_idles(market)
+}
+
 pub spec fn is_eligible(demand: Demand, supply: Supply) -> Bool {
   supply.family is none or supply.family == demand.family
 }
