@@ -1,5 +1,5 @@
 // Each team's exact costs, added up over the hours.
-import ./coverage { Demand }
+import ./coverage { Demand, Supply }
 import ./pools { Market }
 import ./shares { Nanos }
 
@@ -19,16 +19,101 @@ pub spec fn fees_carried(accounts: [Account]) -> Int {
   accounts.sum(account => account.own + account.borrowed + account.wasted)
 }
 
+// True if the team's usage cost no more than list price, even without what borrowing saved.
+pub spec fn Account.is_within_list_price(self) -> Bool {
+  @on_demand + @own + @borrowed + @borrowed_savings <= @list_cost
+}
+
+pub type Column = list_cost | on_demand | own | borrowed | borrowed_savings | wasted
+
+pub spec fn Account.amount(self, column: Column) -> Int {
+  match column {
+    :list_cost => @list_cost
+    :on_demand => @on_demand
+    :own => @own
+    :borrowed => @borrowed
+    :borrowed_savings => @borrowed_savings
+    :wasted => @wasted
+  }
+}
+
+// Returns what an hour adds to a column of a team's account. Only the team's own usage adds to any
+// column, and only what its own commitments earned comes off its waste.
+pub spec fn posting(market: Market, team: Int, column: Column) -> Int {
+  usage_total(market.demands, team, column)
+    - if column is :wasted { earnings(market.supplies, team) } else { 0 }
+}
+
+pub spec fn usage_total(demands: [Demand], team: Int, column: Column) -> Int {
+  demands.sum(demand => if demand.team == team { usage_amount(demand, column) } else { 0 })
+}
+
+spec fn usage_amount(demand: Demand, column: Column) -> Int {
+  match column {
+    :list_cost => demand.list_cost
+    :on_demand => demand.list_cost - demand.own.list_cost - demand.borrowed.list_cost
+    :own => demand.own.paid
+    :borrowed => demand.borrowed.paid
+    :borrowed_savings => demand.borrowed.list_cost - demand.borrowed.paid
+    :wasted => 0
+  }
+}
+
+pub spec fn earnings(supplies: [Supply], team: Int) -> Int {
+  claim result >= 0
+
+  supplies.sum(supply => if supply.team == team { supply.earned } else { 0 })
+}
+
+// Returns the list cost of the hour's usage that had no discount.
+pub spec fn undiscounted(market: Market) -> Int { market.demands.sum(demand => demand.uncovered()) }
+
 // Adds an hour whose commitments have been applied. Their fees have to be in `wasted` already,
 // since a fee is waste until usage pays for it.
 pub fn post(edit accounts: [Account], market: Market) {
   claim fees_carried(accounts) == fees_carried(old accounts) + market.imbalance()
+  claim accounts.sum(account => account.on_demand)
+    == (old accounts).sum(account => account.on_demand) + undiscounted(market)
+  claim every team, account in accounts {
+    every column: Column {
+      account.amount(column) == (old accounts)[team].amount(column) + posting(market, team, column)
+    }
+  }
 
-  for demand in market.demands { accounts[demand.team].add_usage(demand) }
-  for supply in market.supplies { accounts[supply.team].wasted -= supply.earned }
+  claim every team, account in accounts {
+    if (old accounts)[team].is_within_list_price() { account.is_within_list_price() }
+  }
+
+  for at, demand in market.demands {
+    invariant every team, account in accounts {
+      every column: Column {
+        account.amount(column)
+          == (old accounts)[team].amount(column) + usage_total(market.demands[..at], team, column)
+      }
+    }
+
+    accounts[demand.team].add_usage(demand)
+  }
+
+  spec charged = accounts
+  for at, supply in market.supplies {
+    invariant every team, account in accounts {
+      every column: Column {
+        account.amount(column)
+          == charged[team].amount(column)
+            - if column is :wasted { earnings(market.supplies[..at], team) } else { 0 }
+      }
+    }
+
+    accounts[supply.team].wasted -= supply.earned
+  }
 }
 
 fn Account.add_usage(edit self, demand: Demand) {
+  claim every column: Column {
+    @amount(column) == (old self).amount(column) + usage_amount(demand, column)
+  }
+
   @list_cost += demand.list_cost
   @on_demand += demand.uncovered()
   @own += demand.own.paid

@@ -5,9 +5,13 @@ pub type Usd = Decimal(2)
 
 pub const nanos_per_cent = 10_000_000
 
-// Returns the nearest number of cents. Half a cent rounds up.
+// True if `cents` is the nearest to `amount`. Half a cent rounds up.
+pub spec fn is_nearest(cents: Int, amount: Int) -> Bool {
+  -nanos_per_cent < 2 * (cents * nanos_per_cent - amount) <= nanos_per_cent
+}
+
 pub fn nearest(amount: Nanos) -> Int {
-  claim -nanos_per_cent < 2 * (result * nanos_per_cent - amount) <= nanos_per_cent
+  claim is_nearest(result, amount)
 
   amount / nanos_per_cent + Int(2 * (amount % nanos_per_cent) >= nanos_per_cent)
 }

@@ -1,6 +1,6 @@
 // What each team is charged, in whole cents.
 import ./accounts { Account }
-import ./cents { Usd, is_rounding_of, nearest, round_to_total }
+import ./cents { Usd, is_nearest, is_rounding_of, nearest, round_to_total }
 import ./shares { Nanos }
 
 pub data Charge {
@@ -24,16 +24,28 @@ pub spec fn Statement.adds_up(self) -> Bool {
   @teams.sum(row => row.charge.cost) == @bill and every row in @teams { row.charge.adds_up() }
 }
 
+// True if each figure is the account's own, in cents.
+pub spec fn Charge.shows(self, account: Account) -> Bool {
+  is_nearest(@list_cost.units, account.list_cost)
+    and is_rounding_of(@on_demand.units, account.on_demand)
+    and is_rounding_of(@own.units, account.own)
+    and is_rounding_of(@borrowed.units, account.borrowed)
+    and is_rounding_of(@wasted.units, account.wasted)
+    and is_rounding_of(
+      @cost.units,
+      account.on_demand + account.own + account.borrowed + account.wasted,
+    )
+    and is_nearest(@borrowed_savings.units, account.borrowed_savings)
+}
+
 // Rounds the accounts of these teams, whose costs come to `bill`.
 pub fn Statement.of(teams: [Text], accounts: [Account], bill: Nanos) -> Statement {
   require teams.size == accounts.size
   proved require accounts.sum(account => account.cost()) == bill
   claim result.adds_up()
-  claim result.bill.units == nearest(bill)
+  claim is_nearest(result.bill.units, bill)
   claim result.teams.size == accounts.size
-  claim every at in 0..accounts.size {
-    is_rounding_of(result.teams[at].charge.cost.units, accounts[at].cost())
-  }
+  claim every at, row in result.teams { row.team == teams[at] and row.charge.shows(accounts[at]) }
 
   bill_cents = nearest(bill)
   costs = round_to_total(accounts.map(account => account.cost()), bill_cents)
@@ -47,7 +59,7 @@ pub fn Statement.of(teams: [Text], accounts: [Account], bill: Nanos) -> Statemen
 
 fn round_account(account: Account, cost_cents: Int) -> Charge {
   proved require is_rounding_of(cost_cents, account.cost())
-  claim result.adds_up() and result.cost.units == cost_cents
+  claim result.adds_up() and result.cost.units == cost_cents and result.shows(account)
 
   exact: [Nanos; 4] = [account.on_demand, account.own, account.borrowed, account.wasted]
   parts = round_to_total(exact, cost_cents)
