@@ -14,9 +14,17 @@ pub data Account {
 
 pub fn Account.cost(self) -> Nanos { @on_demand + @own + @borrowed + @wasted }
 
+// The same for claims, in which it can't overflow.
+pub spec fn Account.exact_cost(self) -> Int { @on_demand + @own + @borrowed + @wasted }
+
 // Returns what the accounts pay toward commitments, whether used or wasted.
 pub spec fn fees_carried(accounts: [Account]) -> Int {
   accounts.sum(account => account.own + account.borrowed + account.wasted)
+}
+
+pub proof fn costs_add_up(accounts: [Account]) {
+  claim accounts.sum(account => account.exact_cost())
+    == fees_carried(accounts) + accounts.sum(account => account.on_demand)
 }
 
 // True if the team's usage cost no more than list price, even without what borrowing saved.

@@ -1,9 +1,12 @@
 // The library's front door. Make a Ledger for a billing period, add commitments and usage in any
 // order, and ask for its statement.
-part ledger_terms
+part ledger_terms, proofs/ledger
 
-import ./accounts { Account, fees_carried, post }
+import ./accounts {
+  Account, Column, costs_add_up, fees_carried, post, posting, undiscounted, usage_total,
+}
 import ./calendar { Hour, Period }
+import ./cents { is_nearest, nanos_per_cent }
 import ./coverage { Demand, Supply }
 import ./inputs { Commitment, Number, Problem, Usage }
 import ./numbering { Numbering }
@@ -194,11 +197,40 @@ fn add(total: Nanos, more: Nanos) -> Nanos fails Problem {
 
 // Applies the commitments to the usage, an hour at a time. Teams are listed by name.
 pub fn Ledger.statement(self) -> Statement {
+  spec books = @books()
+
   claim result.adds_up()
+
+  // Each hour is settled once, and each team is shown its own part of those hours.
+  claim @is_settled_by(books.markets)
+  claim @teams.is_ranking(result.teams.map(row => row.team), @ranks().teams)
+  claim result.teams.size == books.accounts.size and every rank, row in result.teams {
+    row.charge.shows(books.accounts[rank])
+      and @explains(books.accounts[rank], row.team, rank, books.markets)
+  }
+
+  // The bill is the fees in force, and list price for the usage that had no discount.
+  claim is_nearest(
+    result.bill.units,
+    @holdings.sum(holding => holding.fees) + books.markets.sum(market => undiscounted(market)),
+  )
+
+  // Whatever other teams run or buy, mine is never charged for more waste than its own fees, nor
+  // more in all than those fees and its usage at list price. Rounding adds less than a cent.
+  claim every row in result.teams {
+    (row.charge.wasted.units - 1) * nanos_per_cent < @fees_of(row.team)
+      and (row.charge.cost.units - 1) * nanos_per_cent
+        < @fees_of(row.team) + @list_cost_of(row.team)
+  }
 
   accounts = @books().accounts
   bill = @holdings.sum(holding => holding.fees) + accounts.sum(account => account.on_demand)
-  Statement.of(@teams.sorted_names(), accounts, bill)
+
+  // These steps keep the search short.
+  proof costs_add_up(accounts)
+  statement = Statement.of(@teams.sorted_names(), accounts, bill)
+  prove statement.teams.map(row => row.team) == @teams.sorted_names()
+  statement
 }
 
 // Each team's account before it's rounded to cents, in the order of the teams' names. The
@@ -208,17 +240,24 @@ internal data Books { accounts: List<Account>, markets: ProofOnly<List<Market>> 
 internal fn Ledger.books(self) -> Books {
   claim fees_carried(result.accounts) == @holdings.sum(holding => holding.fees)
   claim @is_settled_by(result.markets)
+  claim result.accounts.sum(account => account.on_demand)
+    == result.markets.sum(market => undiscounted(market))
+  claim result.accounts.size == @teams.size() and every rank, team in @teams.sorted_names() {
+    @explains(result.accounts[rank], team, rank, result.markets)
+  }
 
   ranks = @ranks()
   holdings = @holdings.sorted_by(holding => holding.id[..])
 
-  var accounts = List.filled(ranks.teams.size, Account {})
-  for holding in holdings { accounts[ranks.teams[holding.team]].wasted += holding.fees }
+  var accounts = opening_accounts(holdings, ranks)
+  spec opening = accounts
 
   // An hour with no usage needs no visit, since its fees stay wasted.
   spec var markets: [Market] = []
   for hour, usage in @hours {
     invariant fees_carried(accounts) == @holdings.sum(holding => holding.fees)
+    invariant accounts.sum(account => account.on_demand) == markets.sum(done => undiscounted(done))
+    invariant is_posted(accounts, opening, markets)
     invariant markets.size + _rest.size() == @hours.size
     invariant identical(_rest.entry_list(), @hours.entry_list()[markets.size..])
     invariant every at, done in markets { settles(done, @hours.entry_list()[at], @holdings, ranks) }
@@ -229,7 +268,9 @@ internal fn Ledger.books(self) -> Books {
     }
 
     rounds.apply(edit market)
+    spec before = accounts
     post(edit accounts, market)
+    proof one_more_posted(accounts, before, opening, markets, market)
 
     spec entry = @hours.entry_list()[markets.size]
     prove entry.key == hour and identical(entry.value, usage)
@@ -238,7 +279,32 @@ internal fn Ledger.books(self) -> Books {
     spec markets += [market]
   }
 
+  prove every rank, team in @teams.sorted_names() {
+    @explains(accounts[rank], team, rank, markets)
+  } by {
+    explained(self, holdings, ranks, markets, opening[rank], accounts[rank], team, rank)
+  }
+
   Books { accounts, markets: proof_only(markets) }
+}
+
+// Returns the accounts as they'd be with no usage, when every fee is its purchaser's waste.
+fn opening_accounts(holdings: [Holding], ranks: Ranks) -> List<Account> {
+  claim result.size == ranks.teams.size
+  claim fees_carried(result) == holdings.sum(holding => holding.fees)
+  claim result.sum(account => account.on_demand) == 0
+  claim every rank, account in result { is_opening(account, ranked_fees(holdings, ranks, rank)) }
+
+  var accounts = List.filled(ranks.teams.size, Account {})
+  for at, holding in holdings {
+    invariant every rank, account in accounts {
+      is_opening(account, ranked_fees(holdings[..at], ranks, rank))
+    }
+
+    accounts[ranks.teams[holding.team]].wasted += holding.fees
+  }
+
+  accounts
 }
 
 // Rounding depends on the order of a Market's lists. They're sorted by these, so that the order of

@@ -111,18 +111,18 @@ spec fn rank_of(number: Size, ranks: [Size]) -> Int {
   if number < ranks.size { ranks[number] } else { -1 }
 }
 
-// A team that has no number yet has no usage and no fees.
-proof fn nothing_is_unnumbered(ledger: Ledger) {
-  claim team_list_cost(ledger.hours, ledger.teams.size()) == 0
-  claim team_fees(ledger.holdings, ledger.teams.size()) == 0
-
-  next = ledger.teams.size()
-  prove every entry in ledger.hours.entry_list() { entry.value.list_cost_of(next) == 0 }
+// True if this is the account of the team with this name and rank. It has all of that team's usage
+// and fees, and that team's postings from these markets, and nothing else.
+spec fn Ledger.explains(self, account: Account, team: Text, rank: Int, markets: [Market]) -> Bool {
+  account.list_cost == @list_cost_of(team)
+    and account.is_within_list_price()
+    and account.wasted <= @fees_of(team)
+    and every column: Column {
+      account.amount(column)
+        == postings(markets, rank, column) + if column is :wasted { @fees_of(team) } else { 0 }
+    }
 }
 
-proof fn same_offers(a: [Holding], b: [Holding], hour: Hour, ranks: Ranks) {
-  require is_permutation(a, b)
-  claim is_permutation(offers_in(a, hour, ranks), offers_in(b, hour, ranks))
-
-  permutation_filter(a, b, holding => holding.term.has(hour) and holding.capacity > 0)
+spec fn postings(markets: [Market], rank: Int, column: Column) -> Int {
+  markets.sum(market => posting(market, rank, column))
 }

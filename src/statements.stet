@@ -31,17 +31,14 @@ pub spec fn Charge.shows(self, account: Account) -> Bool {
     and is_rounding_of(@own.units, account.own)
     and is_rounding_of(@borrowed.units, account.borrowed)
     and is_rounding_of(@wasted.units, account.wasted)
-    and is_rounding_of(
-      @cost.units,
-      account.on_demand + account.own + account.borrowed + account.wasted,
-    )
+    and is_rounding_of(@cost.units, account.exact_cost())
     and is_nearest(@borrowed_savings.units, account.borrowed_savings)
 }
 
 // Rounds the accounts of these teams, whose costs come to `bill`.
 pub fn Statement.of(teams: [Text], accounts: [Account], bill: Nanos) -> Statement {
   require teams.size == accounts.size
-  proved require accounts.sum(account => account.cost()) == bill
+  proved require accounts.sum(account => account.exact_cost()) == bill
   claim result.adds_up()
   claim is_nearest(result.bill.units, bill)
   claim result.teams.size == accounts.size
@@ -58,7 +55,7 @@ pub fn Statement.of(teams: [Text], accounts: [Account], bill: Nanos) -> Statemen
 }
 
 fn round_account(account: Account, cost_cents: Int) -> Charge {
-  proved require is_rounding_of(cost_cents, account.cost())
+  proved require is_rounding_of(cost_cents, account.exact_cost())
   claim result.adds_up() and result.cost.units == cost_cents and result.shows(account)
 
   exact: [Nanos; 4] = [account.on_demand, account.own, account.borrowed, account.wasted]
