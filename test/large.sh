@@ -1,11 +1,11 @@
 #!/bin/sh
-# Bills a month for 100 teams, 25 families and 1,000 commitments, and checks that the charges add up.
-# With HOURS=8760 it bills a year.
+# Bills a month for 100 teams, 25 families and 1,000 commitments, and checks that the charges add up,
+# and that each team has its own usage and waste. With HOURS=8760 it bills a year.
 set -eu
 
 python3 - "${HOURS:-744}" <<'PYTHON'
 import csv, datetime, io, os, random, subprocess, sys, time
-from decimal import Decimal
+from decimal import ROUND_HALF_UP, Decimal
 
 hours = int(sys.argv[1])
 rng = random.Random(1)
@@ -27,17 +27,20 @@ with open("prices.csv", "w") as out:
     for machine, price in prices.items():
         print(machine, sizes[machine.split(",")[2]], price, sep=",", file=out)
 
-fees = 0
+# Terms may begin before the period, and end after it.
+fees = dict.fromkeys(teams, 0)
 with open("commitments.csv", "w") as out:
     print("id,team,kind,start,end,hourly_fee,region,family,size,count,discount_percent", file=out)
     for n in range(1000):
-        start, machine, count = rng.randrange(hours), rng.choice(machines), rng.randint(1, 60)
+        team, machine, count = rng.choice(teams), rng.choice(machines), rng.randint(1, 60)
+        start = rng.randrange(-hours, hours)
+        end = rng.randrange(max(start, 0), 2 * hours) + 1
         fee = prices[machine] * count * Decimal("0.6")
-        fees += fee * (hours - start)
+        fees[team] += fee * (min(end, hours) - max(start, 0))
         kind, terms = ("spend", ",,,,27.5") if n % 5 == 0 else ("reservation", f"{machine},{count},")
-        print(n, rng.choice(teams), kind, hour(start), hour(hours), fee, terms, sep=",", file=out)
+        print(n, team, kind, hour(start), hour(end), fee, terms, sep=",", file=out)
 
-list_cost = 0
+list_costs = dict.fromkeys(teams, 0)
 with open("usage.csv", "w") as out:
     print("hour,team,region,family,size,quantity", file=out)
     for n in range(hours):
@@ -45,7 +48,7 @@ with open("usage.csv", "w") as out:
         for team in teams:
             for machine in rng.sample(machines, 14):
                 quantity = Decimal(rng.randrange(2000)) / 100
-                list_cost += prices[machine] * quantity
+                list_costs[team] += prices[machine] * quantity
                 out.write(f"{when},{team},{machine},{quantity}\n")
 
 began = time.monotonic()
@@ -55,20 +58,21 @@ output = subprocess.check_output([
 ], text=True)
 print(f"billed {hours * 1400:,} rows in {time.monotonic() - began:.1f} s")
 
+cent = Decimal("0.01")
 rows = list(csv.DictReader(io.StringIO(output)))
 assert [row["team"] for row in rows] == sorted(teams)
 for row in rows:
     parts = [Decimal(row[name]) for name in ("on_demand", "own", "borrowed", "wasted")]
     assert sum(parts) == Decimal(row["cost"]), row
+    assert Decimal(row["list_cost"]) == list_costs[row["team"]].quantize(cent, ROUND_HALF_UP), row
+    assert Decimal(row["wasted"]) < fees[row["team"]] + cent, row
 
 
 def total(name):
     return sum(Decimal(row[name]) for row in rows)
 
 
-# Each team's figure in these columns is rounded by less than a cent.
-rounding = Decimal("0.01") * len(teams)
-assert abs(total("list_cost") - list_cost) < rounding
-assert abs(total("cost") - total("on_demand") - fees) < rounding
+# Each team's on_demand is rounded by less than a cent.
+assert abs(total("cost") - total("on_demand") - sum(fees.values())) < cent * len(teams)
 assert all(total(name) > 0 for name in ("on_demand", "own", "borrowed", "wasted"))
 PYTHON
