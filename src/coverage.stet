@@ -141,10 +141,6 @@ proof fn at_most_pro_rata(
   require worth >= 0, uncovered > 0, list_cost > 0
   require worth * wanted <= uncovered * amount, units * uncovered <= wanted * list_cost
   claim worth * units <= amount * list_cost
-
-  prove worth * (units * uncovered) <= worth * (wanted * list_cost)
-  prove (worth * wanted) * list_cost <= (uncovered * amount) * list_cost
-  prove (worth * units) * uncovered <= (amount * list_cost) * uncovered
 }
 
 // True if this is `before`, with perhaps more of it covered by commitments of this kind and source.

@@ -226,11 +226,9 @@ pub fn Ledger.statement(self) -> Statement {
   accounts = @books().accounts
   bill = @holdings.sum(holding => holding.fees) + accounts.sum(account => account.on_demand)
 
-  // These steps keep the search short.
+  // The search is very slow without this step.
   proof costs_add_up(accounts)
-  statement = Statement.of(@teams.sorted_names(), accounts, bill)
-  prove statement.teams.map(row => row.team) == @teams.sorted_names()
-  statement
+  Statement.of(@teams.sorted_names(), accounts, bill)
 }
 
 // Each team's account before it's rounded to cents, in the order of the teams' names. The
@@ -296,13 +294,7 @@ fn opening_accounts(holdings: [Holding], ranks: Ranks) -> List<Account> {
   claim every rank, account in result { is_opening(account, ranked_fees(holdings, ranks, rank)) }
 
   var accounts = List.filled(ranks.teams.size, Account {})
-  for at, holding in holdings {
-    invariant every rank, account in accounts {
-      is_opening(account, ranked_fees(holdings[..at], ranks, rank))
-    }
-
-    accounts[ranks.teams[holding.team]].wasted += holding.fees
-  }
+  for holding in holdings { accounts[ranks.teams[holding.team]].wasted += holding.fees }
 
   accounts
 }

@@ -54,7 +54,6 @@ pub fn Numbering.ranks(self) -> List<Size> {
   var ranks = List<Size>.filled(@numbers.size, 0)
   names = @sorted_names()
   for rank, name in names {
-    invariant ranks.size == @size()
     invariant every done in 0..rank { @find(names[done]) is some(number) and ranks[number] == done }
 
     ranks[@numbers[name]] = rank

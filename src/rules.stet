@@ -55,11 +55,6 @@ pub proof fn untouched_is_balanced(market: Market) {
   require is_untouched(market)
   claim market.imbalance() == 0
   claim stays_on_route(market)
-
-  prove every route: Route { market.excess(route) == 0 } by {
-    sum_bounds(market.demands, demand => demand.taken_by(route), 0, 0)
-    sum_bounds(market.supplies, supply => supply.given_by(route), 0, 0)
-  }
 }
 
 // Wherever a team has a commitment and usage that's eligible for it, the team used all of that

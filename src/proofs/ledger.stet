@@ -5,17 +5,12 @@ part of ledger
 proof fn nothing_is_unnumbered(ledger: Ledger) {
   claim team_list_cost(ledger.hours, ledger.teams.size()) == 0
   claim team_fees(ledger.holdings, ledger.teams.size()) == 0
-
-  next = ledger.teams.size()
-  prove every entry in ledger.hours.entry_list() { entry.value.list_cost_of(next) == 0 }
 }
 
 // Sorting the holdings changes nothing but the order of an hour's offers.
 proof fn same_offers(a: [Holding], b: [Holding], hour: Hour, ranks: Ranks) {
   require is_permutation(a, b)
   claim is_permutation(offers_in(a, hour, ranks), offers_in(b, hour, ranks))
-
-  permutation_filter(a, b, holding => holding.term.has(hour) and holding.capacity > 0)
 }
 
 spec fn ranked_fees(holdings: [Holding], ranks: Ranks, rank: Int) -> Int {
@@ -53,11 +48,6 @@ proof fn one_more_posted(
   }
 
   claim is_posted(accounts, opening, markets + [market])
-
-  prove every rank, account in accounts { account.wasted <= before[rank].wasted } by {
-    prove account.amount(:wasted) == before[rank].amount(:wasted) + posting(market, rank, :wasted)
-    prove usage_total(market.demands, rank, :wasted) == 0
-  }
 }
 
 // A team's demands in a market have the list cost that the ledger holds for it in that hour.
@@ -121,9 +111,5 @@ proof fn explained(
 
   if ledger.teams.find(team) is some(number) {
     same_list_costs(markets, ledger.hours.entry_list(), ranks, number, rank)
-    prove ranked_fees(holdings, ranks, rank) == ranked_fees(ledger.holdings, ranks, rank)
-    prove ranked_fees(ledger.holdings, ranks, rank) == team_fees(ledger.holdings, number)
-    prove account.amount(:list_cost)
-      == opening.amount(:list_cost) + postings(markets, rank, :list_cost)
   }
 }
