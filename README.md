@@ -66,22 +66,58 @@ a `Problem` (src/inputs.stet) and changes nothing. example/library.stet is a who
     stet build example/library.stet -o tmp/library && tmp/library
 
 ## What's proved, and what's tested
-Proved, for every statement that's returned:
-- The teams' charges add up to the bill, and each team's four parts to its charge, to the cent. Each
-  charge is within a cent of its unrounded amount.
-- Within an hour, discounts never cover more than a team's usage, and covered usage never costs more
-  than list price.
-- An hour starts with just the capacity of the commitments that are in force, and none gives more
-  than it has. So nothing carries over.
+The proofs run from the library's inputs to the `Statement` that it returns.
+
+**What goes in** (src/prices.stet, and the `add_` methods in src/ledger.stet)
+- A usage row that's accepted is counted once, under its own hour, team, family and region. Its list
+  cost is its price times its quantity, to the nearest billionth.
+- A commitment that's accepted, and in force for some of the period, is held once, with its own team,
+  term, fee and capacity. Its fee is due for just the hours that its term shares with the period.
+- Input that's refused changes nothing.
+
+**Each hour** (src/rules.stet, and the types in src/coverage.stet)
+- An hour that has usage is settled exactly once, with just its own usage and the full capacity of
+  the commitments in force. None gives more than it has, so nothing carries over.
+- No usage is discounted twice, or by more than the capacity that it took is worth. Covered usage
+  never costs more than list price.
+- A reservation covers only its own family and region. What counts as a team's `own` is covered only
+  by that team's commitments.
 - A commitment is lent only if its team's eligible usage is all covered by that team's own
   commitments. Usage borrows only if its team has itself used up every commitment that could cover it.
+- The narrowest goes first. Usage takes from its team's spend commitments only if the team has itself
+  used up its reservations for that family and region, and borrows from spend commitments only if
+  everyone's reservations for it are used up.
 - No commitment is left idle while usage that it could cover pays list price.
+- What usage pays toward commitments is what they earn, and none earns the fee for its idle capacity.
 
-These are about usage and commitments that have already been read, priced and sorted into hours.
-That work is only tested, and so are the bill's amount, which team each cost is posted to, that a
-reservation stays in its family and region, narrowest first, the proportions, and the printed report.
-The tests compare whole statements with a plain model, and check that the order of the input changes
-nothing and that sharing leaves no team worse off than it would be alone. Arithmetic that isn't proved
-to fit is checked at run time.
+**The statement** (`Ledger.statement`)
+- The bill is the fees in force plus the list cost of the usage that had no discount, to the nearest
+  cent. The teams' charges add up to it, and each team's four parts to its charge.
+- Each team is listed once. Its `list_cost` is that of all its own usage, and its `on_demand`, `own`,
+  `borrowed` and `borrowed_savings` come from that usage alone. Its `wasted` is its own fees, less
+  what its own commitments earned.
+- `list_cost` and `borrowed_savings` are right to the nearest cent, and the other figures are less
+  than a cent from their unrounded amounts.
+- Apart from that part of a cent, no team is charged more waste than its own fees, or more in all
+  than those fees and its usage at list price.
+
+**Only tested**
+- The command: reading the CSV files, leaving out usage that's outside the period, and the printed
+  report with its row of totals.
+- That valid input is accepted, that a repeated commitment id is refused, and the reason that's given
+  for a refusal.
+- The amounts within the limits above: the proportions, which usage a spend commitment goes to first,
+  that a reservation's units cover all that they're worth, and the rate that usage pays.
+- The order of the teams, which figures get the odd cents, and which way half a billionth goes.
+- That the order of the input changes nothing, and that sharing leaves no team worse off than it
+  would be alone.
+
+The tests compare whole statements with a plain model, both in cents and to a thousandth of a cent
+before rounding. They use round and real prices, free reservations, fractional discounts, and terms
+that outlast the period.
+
+**Checked at run time.** The proofs are about calls that return. Arithmetic and indexes that aren't
+proved to fit are checked as the program runs, and would stop it before it gave a wrong statement.
+That accepted input never trips such a check is only tested, with the least and greatest amounts.
 
 A month of a million usage rows takes about a second. A year of 12 million takes 13 seconds and 1 GB.
