@@ -74,6 +74,7 @@ pub fn PriceList.load(self, machine: Machine, quantity: Amount) -> Load fails Pr
 
 // Returns the place of each family number in alphabetical order.
 pub fn PriceList.family_ranks(self) -> List<Size> {
+  claim result.size == @families.size()
   claim every j in 0..result.size {
     every i in 0..j { result[i] != result[j] }
   }
