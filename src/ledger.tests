@@ -136,6 +136,19 @@ test "the purchaser carries what a commitment costs above list price" {
   ]
 }
 
+test "it carries that alone, even if a cheaper commitment is lent beside its own" {
+  (fee, wasted): (Amount, Str) = each((3, "2.00"), (1.25, "0.25"))
+  var ledger = ledger_for(hours(0, 1))
+  ledger.buy("ml", hours(0, 1), 0.60, :reservation(m5("large"), 1))
+  ledger.buy("web", hours(0, 1), fee, :reservation(m5("large"), 1))
+  ledger.run(0, "ads", "large", 2)
+  expect ledger.lines() == [
+    "ads 0.00 + 0.00 + 1.60 + 0.00 = 1.60, saved 0.40",
+    "ml 0.00 + 0.00 + 0.00 + 0.00 = 0.00, saved 0.00",
+    "web 0.00 + 0.00 + 0.00 + {wasted} = {wasted}, saved 0.00",
+  ]
+}
+
 test "free usage takes none of a reservation" {
   var ledger = ledger_for(hours(0, 1))
   ledger.buy("web", hours(0, 1), 0.60, :reservation(m5("large"), 1))
