@@ -1,6 +1,7 @@
 // Compares the library with a slow, plain model, on generated months of a few hours. The model uses
 // floats, works a row at a time, and calls none of the library's code.
 import random
+import ./accounts { Account }
 import ./calendar { Hour, Period }
 import ./inputs { Amount, Benefit, Commitment, Machine, Number, Percent, Positive, Price, Usage }
 import ./ledger { Ledger }
@@ -378,5 +379,38 @@ test "sharing leaves no team worse off than it would be alone" (month: Month, se
       runs = tried.runs.filter(run => run.team.name == row.team)
       expect row.charge.cost <= Month { ..tried, deals, runs }.statement().bill + 0.01
     }
+  }
+}
+
+// Returns the month with this fee for each of the team's reservations, which cover what they did.
+fn Month.with_reservation_fee(self, team: Team, fee: Fee) -> Month {
+  deals = @deals.map(deal => {
+    if deal.team == team and deal.cover is :reserve(_, _) { Deal { ..deal, fee } } else { deal }
+  })
+
+  Month { ..self, deals }
+}
+
+// Expects every team but `team` to have the same unrounded `amount` in both months.
+fn expect_others_alike(a: Month, b: Month, team: Team, amount: fn(Account) -> Int) {
+  (in_a, in_b) = (a.ledger().books().accounts, b.ledger().books().accounts)
+  for at, row in a.statement().teams {
+    expect row.team == team.name or is_near(amount(in_a[at]), F64(amount(in_b[at])) / 1e9)
+  }
+}
+
+test "one team's fees never move another's waste" (month: Month, seed: u64, team: Team, fee: Fee) {
+  for tried in [month, busy_month(seed)] {
+    repriced = tried.with_reservation_fee(team, fee)
+    expect_others_alike(tried, repriced, team, account => account.wasted)
+  }
+}
+
+test "no other team pays for a fee above list price" (month: Month, seed: u64, team: Team) {
+  for tried in [month, busy_month(seed)] {
+    // At real prices, no reservation here covers usage that lists at as much as 100.
+    dear = Month { ..tried, prices: :real }.with_reservation_fee(team, :hundreds(1))
+    dearer = dear.with_reservation_fee(team, :hundreds(7))
+    expect_others_alike(dear, dearer, team, account => account.cost())
   }
 }
