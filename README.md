@@ -53,10 +53,10 @@ Each hour is settled by itself, in this order:
 4. Spare spend commitments are lent.
 
 At each step, teams that want more than there is get it in proportion to their uncovered usage, and
-commitments that have more than is wanted give it in proportion to what they have spare. Usage pays
-the fee for the part that it took, at the average rate of the commitments in that step, but never
-more than list price. The rest of each fee is the purchaser's waste. NOTES.md explains this order,
-which isn't a search for the lowest bill.
+commitments that have more than is wanted give it in proportion to what they have spare. So all the
+usage that they share takes the same mix of them. It pays each one the fee for the part that it took,
+or that part's list price if that's lower. The rest of each fee is the purchaser's waste. NOTES.md
+explains this order, which isn't a search for the lowest bill.
 
 ## The library
 Fill a `PriceList` (src/prices.stet), make a `Ledger` (src/ledger.stet) for a period, call
@@ -107,7 +107,11 @@ The proofs run from the library's inputs to the `Statement` that it returns.
 - That valid input is accepted, that a repeated commitment id is refused, and the reason that's given
   for a refusal.
 - The amounts within the limits above: the proportions, which usage a spend commitment goes to first,
-  that a reservation's units cover all that they're worth, and the rate that usage pays.
+  that a reservation's units cover all that they're worth, and the rate that usage pays. The function
+  that takes the lower of a fee and a list price is proved (src/rates.stet). That it's given the
+  right ones, and that its answers are what's charged, is only tested.
+- That one team's fees never add to another's waste, and that only its purchaser pays for a fee above
+  list price.
 - The order of the teams, which figures get the odd cents, and which way half a billionth goes.
 - That the order of the input changes nothing, and that sharing leaves no team worse off than it
   would be alone.

@@ -159,11 +159,10 @@ pub spec fn Demand.follows(self, before: Demand, kind: Kind, source: Source) -> 
     }
 }
 
-// Covers usage with `amount` of a commitment. The team pays `fee` for it, or the list price if
-// that's lower. Returns what it paid.
-pub fn Demand.cover(edit self, kind: Kind, source: Source, amount: Nanos, fee: Nanos) -> Nanos {
-  require amount <= @wanted(kind)
-  claim result <= fee and @paid() == (old self).paid() + result
+// Covers usage with `amount` of a commitment, for which the team pays `payment`.
+pub fn Demand.cover(edit self, kind: Kind, source: Source, amount: Nanos, payment: Nanos) {
+  require amount <= @wanted(kind), payment <= @worth(kind, amount)
+  claim @paid() == (old self).paid() + payment
   claim @uncovered() == (old self).uncovered() - (old self).worth(kind, amount)
   claim every route: Route {
     @taken_by(route)
@@ -173,17 +172,14 @@ pub fn Demand.cover(edit self, kind: Kind, source: Source, amount: Nanos, fee: N
   claim @follows(old self, kind, source) and @wanted(kind) <= (old self).wanted(kind)
 
   list_cost = @worth(kind, amount)
-  paid = min(fee, list_cost)
   edit covered = if source is :own { @own } else { @borrowed }
   covered.list_cost += list_cost
-  covered.paid += paid
+  covered.paid += payment
 
   match source {
     :own => @own_taken = proof_only(@own_taken.plus(kind, amount))
     :borrowed => @borrowed_taken = proof_only(@borrowed_taken.plus(kind, amount))
   }
-
-  paid
 }
 
 // One hour of one commitment. A reservation has a `family`, and a spend commitment has none.

@@ -1,18 +1,13 @@
 test "usage that a reservation half covers wants half as much of anything else" {
   var demand = Demand.new(team: 0, family: 0, units: 8, list_cost: 1000)
-  expect demand.cover(:reservation, :own, amount: 4, fee: 300) == 300
+  demand.cover(:reservation, :own, amount: 4, payment: 300)
   expect demand.wanted(:reservation) == 4
   expect demand.wanted(:spend) == 500
 
-  expect demand.cover(:spend, :borrowed, amount: 500, fee: 400) == 400
+  demand.cover(:spend, :borrowed, amount: 500, payment: 400)
   expect demand.wanted(:reservation) == 0
   expect demand.own == Covered { list_cost: 500, paid: 300 }
   expect demand.borrowed == Covered { list_cost: 500, paid: 400 }
-}
-
-test "usage pays the list price when the fee is higher" {
-  var demand = Demand.new(team: 0, family: 0, units: 8, list_cost: 1000)
-  expect demand.cover(:reservation, :borrowed, amount: 8, fee: 1500) == 1000
 }
 
 test "a commitment that's used in thirds earns its whole fee" {

@@ -219,16 +219,20 @@ fn World.share(edit self, group: Group, offered: [F64]) {
     if group.has_deal(@deals[d]) { @deal_left[d] * matched / spare } else { 0.0 }
   })
 
-  fees = total(@deals.size, d => @deals[d].hourly_fee() * taken[d])
-
-  var payments = 0.0
   for r, run in copy @runs {
     if not group.has_run(run) { continue }
     covered = offered[r] * matched / wanted
-    rate = min(fees / matched, @list_rate(run, group))
-    paid = rate * group.measure(run, @prices) * covered
-    payments += paid
     @run_left[r] -= covered
+
+    // The run takes the same part of all that each deal gives, and pays that deal's team for it.
+    part = group.measure(run, @prices) * covered / matched
+    list_rate = @list_rate(run, group)
+    var paid = 0.0
+    for d, deal in copy @deals {
+      payment = min(deal.hourly_fee(), deal.capacity() * list_rate) * taken[d] * part
+      @costs[Int(deal.team)].wasted -= payment
+      paid += payment
+    }
 
     edit costs = @costs[Int(run.team)]
     costs.on_demand -= run.list_cost(@prices) * covered
@@ -240,12 +244,7 @@ fn World.share(edit self, group: Group, offered: [F64]) {
     }
   }
 
-  for d, deal in copy @deals {
-    @deal_left[d] -= taken[d]
-    if fees > 0 {
-      @costs[Int(deal.team)].wasted -= payments * deal.hourly_fee() * taken[d] / fees
-    }
-  }
+  for d in 0..@deals.size { @deal_left[d] -= taken[d] }
 }
 
 fn World.share_all(edit self, group: Group) { @share(group, copy @run_left) }

@@ -1,5 +1,6 @@
 // Shares some commitments among some usage, with every member taking part in proportion.
 import ./coverage { Demand, Kind, Route, Source, Supply }
+import ./rates { Lot, trade, trade_balances }
 import ./shares { Nanos, split }
 
 // Every commitment and all the usage of one hour.
@@ -83,10 +84,19 @@ pub fn Market.share(edit self, pool: Pool, wants: [Nanos]) {
   given = split(matched, spares)
   received = split(matched, wants)
 
-  // The commitments may have different rates, so all of the usage pays their average.
-  fees = List.filled_by(given.size, k => @supplies[pool.supplies[k]].fee_for(given[k]))
-  paid = cover(edit @demands, pool, proof_only(route), received, fees: split(fees.sum(), received))
-  give(edit @supplies, pool, proof_only(route), given, payments: split(paid, fees))
+  at_fees = List.filled_by(given.size, k => {
+    Lot { amount: given[k], price: @supplies[pool.supplies[k]].fee_for(given[k]) }
+  })
+
+  at_list = List.filled_by(received.size, k => {
+    Lot { amount: received[k], price: @demands[pool.demands[k]].worth(pool.kind, received[k]) }
+  })
+
+  // All of the usage takes the same mix of the commitments. Each is held to list price by itself,
+  // so that one that costs more can't draw on what another saves.
+  proof trade_balances(at_list, at_fees)
+  cover(edit @demands, pool, proof_only(route), received, payments: trade(at_list, at_fees))
+  give(edit @supplies, pool, proof_only(route), given, payments: trade(at_fees, at_list))
 }
 
 // Shares until one side of the pool runs out.
@@ -99,14 +109,14 @@ pub fn Market.settle(edit self, pool: Pool) {
   @share(pool, @wants(pool))
 }
 
-// Returns what the demands paid in all.
 fn cover(
   edit demands: [Demand],
   pool: Pool,
   route: ProofOnly<Route>,
   amounts: [Nanos],
-  fees: [Nanos],
-) -> Nanos {
+  payments: [Nanos],
+) {
+  require payments.size == pool.demands.size
   proved require amounts.size == pool.demands.size
   proved require every at in pool.demands {
     at < demands.size and demands[at].route(pool.kind, pool.source) == route
@@ -118,23 +128,21 @@ fn cover(
         + if other == route { amounts.sum() } else { 0 }
   }
 
-  claim demands.sum(demand => demand.paid()) == (old demands).sum(demand => demand.paid()) + result
+  claim demands.sum(demand => demand.paid())
+    == (old demands).sum(demand => demand.paid()) + payments.sum()
   claim demands_follow(demands, old demands, pool.kind, pool.source)
   claim every k, at in pool.demands {
     at < demands.size
       and if amounts[k] == (old demands)[at].wanted(pool.kind) { demands[at].uncovered() == 0 }
   }
 
-  var paid = 0
   for k, at in pool.demands {
     invariant every j in 0..demands.size {
       demands[j].wanted(pool.kind) <= (old demands)[j].wanted(pool.kind)
     }
 
-    paid += demands[at].cover(pool.kind, pool.source, amounts[k], fees[k])
+    demands[at].cover(pool.kind, pool.source, amounts[k], payments[k])
   }
-
-  paid
 }
 
 fn give(

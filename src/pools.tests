@@ -36,7 +36,7 @@ test "usage pays the average rate, and each commitment earns its own" {
 
 test "commitments that cost more than list price earn only list price" {
   market = lend([(100, 100), (100, 300)], [200])
-  expect market.supplies.map(supply => supply.earned) == [50, 150]
+  expect market.supplies.map(supply => supply.earned) == [100, 100]
 }
 
 test "an empty side changes nothing" {
