@@ -59,9 +59,12 @@ or that part's list price if that's lower. The rest of each fee is the purchaser
 explains this order, which isn't a search for the lowest bill.
 
 ## The library
-Fill a `PriceList` (src/prices.stet), make a `Ledger` (src/ledger.stet) for a period, call
-`add_commitment` and `add_usage` in any order, and then `statement`. Input that's refused fails with
-a `Problem` (src/inputs.stet) and changes nothing. example/library.stet is a whole program:
+In your own project, run `stet add DIR acme/discounts`, with this folder as DIR and any scope for
+acme, and write `import acme/discounts`. discounts.stet lists what that gives you.
+
+Fill a `PriceList`, make a `Ledger` for a period, call `add_commitment` and `add_usage` in any order,
+and then `statement`. Input that's refused fails with a `Problem` and changes nothing.
+example/library.stet is a whole program:
 
     stet build example/library.stet -o tmp/library && tmp/library
 

@@ -1,8 +1,5 @@
 // Uses the library without the command: web reserves two large machines, and lends one to ads.
-import /src/calendar { Hour, Period }
-import /src/inputs { Commitment, Machine, Price, Usage }
-import /src/ledger { Ledger }
-import /src/prices { PriceList }
+import /discounts { Commitment, Hour, Ledger, Machine, Period, Price, PriceList, Usage }
 
 fn main() {
   start = Hour.read("2026-12-01T00:00:00Z") else panic("that's an hour")

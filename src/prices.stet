@@ -53,7 +53,7 @@ pub fn PriceList.add(edit self, price: Price) fails Problem {
   @entries[price.machine] = Entry { family, units: price.units, hourly_price: price.hourly_price }
 }
 
-pub fn PriceList.load(self, machine: Machine, quantity: Amount) -> Load fails Problem {
+internal fn PriceList.load(self, machine: Machine, quantity: Amount) -> Load fails Problem {
   claim if succeeds { @family_of(machine) == result.family }
 
   // The list cost is right to the nearest billionth, and so are the units, but for rounding up.
@@ -73,7 +73,7 @@ pub fn PriceList.load(self, machine: Machine, quantity: Amount) -> Load fails Pr
 }
 
 // Returns the place of each family number in alphabetical order.
-pub fn PriceList.family_ranks(self) -> List<Size> {
+internal fn PriceList.family_ranks(self) -> List<Size> {
   claim result.size == @families.size()
   claim every j in 0..result.size {
     every i in 0..j { result[i] != result[j] }

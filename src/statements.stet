@@ -25,7 +25,7 @@ pub spec fn Statement.adds_up(self) -> Bool {
 }
 
 // True if each figure is the account's own, in cents.
-pub spec fn Charge.shows(self, account: Account) -> Bool {
+internal spec fn Charge.shows(self, account: Account) -> Bool {
   is_nearest(@list_cost.units, account.list_cost)
     and is_rounding_of(@on_demand.units, account.on_demand)
     and is_rounding_of(@own.units, account.own)
@@ -36,7 +36,7 @@ pub spec fn Charge.shows(self, account: Account) -> Bool {
 }
 
 // Rounds the accounts of these teams, whose costs come to `bill`.
-pub fn Statement.of(teams: [Text], accounts: [Account], bill: Nanos) -> Statement {
+internal fn Statement.of(teams: [Text], accounts: [Account], bill: Nanos) -> Statement {
   require teams.size == accounts.size
   proved require accounts.sum(account => account.exact_cost()) == bill
   claim result.adds_up()
