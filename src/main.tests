@@ -76,6 +76,28 @@ test "columns may be reordered, padded or extra, in a spreadsheet's own encoding
   })
 }
 
+// Returns the example's usage with two more columns, which have these names.
+fn usage_with_columns(names: Str) -> Text {
+  rows = usage_csv.utf8_lossy().lines()[1..].map(row => "{row},7,7\n")
+  "{usage_header.trim()},{names}\n{rows.join("")}"
+}
+
+test "columns that are ignored may share a name" with scenarios {
+  with_example(() => {
+    expected = bill()
+    write_file("usage", usage_with_columns("tag,tag"))
+    expect bill() == expected
+  })
+}
+
+test "spaces around a quoted cell are dropped too" with scenarios {
+  with_example(() => {
+    expected = bill()
+    write_file("usage", usage_csv.replace(",web,", `, "web" ,`))
+    expect bill() == expected
+  })
+}
+
 table BadUsage | row: Str                                    | message: Str {
   unpriced     | "2026-12-01T00:00:00Z,web,east,m5,large,1"  | "there's no price for m5 large in east"
   negative     | "2026-12-01T00:00:00Z,web,west,m5,large,-1" | "quantity: can't be negative"
