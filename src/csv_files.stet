@@ -10,7 +10,12 @@ pub BadLine is Shown {
 
 // Calls `handle` with each row. If that fails, the failure is reported at the row's line.
 pub fn for_each_row<Row: csv.Csv + Owned, E: Shown>(path: Path, handle: fn(Row) fails E) {
-  var reader = csv.named_line_reader(',')
+  var reader = csv.named_line_reader_with(csv.Options {
+    leniency: csv.Leniency { trim_around_quotes: true },
+    // Columns that are ignored may share a name. The others are checked below.
+    header_rules: csv.HeaderRules { duplicate_names: :first },
+  })
+
   io.reader(path).each_line(line => {
     match reader.add_line(line) {
       :need_input => {}
@@ -28,10 +33,16 @@ pub fn for_each_row<Row: csv.Csv + Owned, E: Shown>(path: Path, handle: fn(Row) 
 
   if reader.end() is :invalid(kind) { fail bad_line(path, reader.error_line(), "{kind.message()}") }
 
-  // Otherwise an empty file, or one row with no header, would pass for a file with no rows.
+  // Otherwise an empty file, or one row with no header, would pass for a file with no rows, and one
+  // of two quantities would be billed.
   for column in csv.column_names<Row>() {
-    if not reader.names.any(name => name.trim() == column) {
+    count = reader.names.count(name => name.trim() == column)
+    if count == 0 {
       fail bad_line(path, 1, "the header has no column called {column}")
+    }
+
+    if count > 1 {
+      fail bad_line(path, 1, "the header has more than one column called {column}")
     }
   }
 }

@@ -90,6 +90,14 @@ test "columns that are ignored may share a name" with scenarios {
   })
 }
 
+test "a column that's read can't be repeated" with scenarios {
+  column = each(usage_header.trim().split(',').list())
+  with_example(() => {
+    write_file("usage", usage_with_columns("{column},tag"))
+    expect bill() == refused("usage:1: the header has more than one column called {column}")
+  })
+}
+
 test "spaces around a quoted cell are dropped too" with scenarios {
   with_example(() => {
     expected = bill()
