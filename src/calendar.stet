@@ -33,7 +33,13 @@ pub fn Period.of(start: Hour, end: Hour) -> Period? {
   if start.number < end.number { Period { start, end } } else { none }
 }
 
-pub fn Period.has(self, hour: Hour) -> Bool { @start.number <= hour.number < @end.number }
+pub fn Period.has(self, hour: Hour) -> Bool {
+  // These are the hours that `hours_shared_with` counts, so a commitment covers just those that
+  // it's paid for.
+  claim Int(result) == count_in(self, hour.number, hour.number + 1)
+
+  @start.number <= hour.number < @end.number
+}
 
 // Counts the hours from `start` up to `end` that are in the period, one at a time.
 spec fn count_in(period: Period, start: Int, end: Int) -> Int {

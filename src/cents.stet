@@ -1,9 +1,13 @@
 // Rounds exact amounts to cents that still add up.
+import ./inputs { Number }
 import ./shares { Nanos }
 
 pub type Usd = Decimal(2)
 
 pub const nanos_per_cent = 10_000_000
+
+// A dollar that goes in is a dollar that comes out.
+claim Usd(1).units * nanos_per_cent == Number(1).units
 
 // True if `cents` is the nearest to `amount`. Half a cent rounds up.
 pub spec fn is_nearest(cents: Int, amount: Int) -> Bool {

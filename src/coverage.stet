@@ -109,6 +109,12 @@ pub fn Demand.paid(self) -> Nanos { @own.paid + @borrowed.paid }
 pub fn Demand.wanted(self, kind: Kind) -> Nanos {
   claim (result == 0) == (@uncovered() == 0)
 
+  // It asks for no more than that, so no capacity is used up for nothing.
+  claim match kind {
+    :reservation => (result - 1) * @list_cost < @units * @uncovered()
+    :spend => result == @uncovered()
+  }
+
   match kind {
     :reservation => @units.mul_div(@uncovered(), @list_cost, :ceiling) else panic("a part fits")
     :spend => @uncovered()
@@ -125,6 +131,9 @@ pub fn Demand.worth(self, kind: Kind, amount: Nanos) -> Nanos {
       at_most_pro_rata(result, amount, @uncovered(), @wanted(kind), @units, @list_cost)
     }
   }
+
+  // Part of what's wanted covers that part of the usage, less at most a billionth of a dollar.
+  claim amount == 0 or @uncovered() * amount < (result + 1) * @wanted(kind)
 
   if amount == 0 { 0 } else { portion(@uncovered(), amount, @wanted(kind)) }
 }
