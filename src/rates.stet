@@ -75,14 +75,6 @@ fn Ladder.of(others: [Lot]) -> Ladder {
   claim result.total().amount == others.sum(lot => lot.amount)
 
   var lots = others.filter(lot => lot.amount > 0)
-  prove every a in lots {
-    every b in lots {
-      every c in lots { not is_cheaper(a, c) or is_cheaper(a, b) or is_cheaper(b, c) }
-    }
-  } by {
-    rates_are_ordered(a, b, c)
-  }
-
   lots.sort_with(is_cheaper)
 
   var below: List<Lot> = [Lot { amount: 0, price: 0 }]
@@ -99,12 +91,6 @@ fn Ladder.total(self) -> Lot { @below[@lots.size] }
 
 fn Ladder.scaled_price(self, lot: Lot) -> i128 {
   claim result == scaled_price(lot, @lots)
-
-  prove every j in 0..@lots.size {
-    every i in 0..j { is_cheaper(@lots[i], lot) or not is_cheaper(@lots[j], lot) }
-  } by {
-    rates_are_ordered(@lots[j], @lots[i], lot)
-  }
 
   count = @lots.partition_point(other => is_cheaper(other, lot))
   proof sum_scaled(
@@ -126,11 +112,6 @@ fn Ladder.scaled_price(self, lot: Lot) -> i128 {
 
 fn is_cheaper(a: Lot, b: Lot) -> Bool { i128(a.price) * b.amount < i128(b.price) * a.amount }
 
-proof fn rates_are_ordered(a: Lot, b: Lot, c: Lot) {
-  require b.amount > 0
-  claim not is_cheaper(a, c) or is_cheaper(a, b) or is_cheaper(b, c)
-}
-
 // Neither the order of the other side nor its empty lots change a price.
 proof fn same_trade(lot: Lot, others: [Lot], sorted: [Lot]) {
   require is_permutation(sorted, others.filter(other => other.amount > 0))
@@ -142,20 +123,9 @@ proof fn at_own_price(lot: Lot, others: [Lot]) {
 
   claim scaled_price(lot, others) <= own_price
   claim scaled_price(lot, others) == own_price or others.any(other => is_cheaper(other, lot))
-
-  sum_scaled(others, lot.price, other => other.amount, other => lot.price * other.amount)
-  sum_le(others, other => lower_price(lot, other), other => lot.price * other.amount)
 }
 
 // Both sides of a trade come to the same.
 pub proof fn trade_balances(a: [Lot], b: [Lot]) {
   claim a.sum(lot => scaled_price(lot, b)) == b.sum(lot => scaled_price(lot, a))
-
-  sum_by_rows_or_columns(
-    a,
-    b,
-    (x, y) => lower_price(x, y),
-    x => scaled_price(x, b),
-    y => scaled_price(y, a),
-  )
 }
