@@ -20,7 +20,8 @@ price the borrowed usage was. `--csv` prints the teams' rows for a spreadsheet.
 
 The period includes `--from` and excludes `--to`. Usage outside it is left out, and counted on
 standard error. The exit code is 1 for a bad row, which is named by file and line, 2 for a wrong
-option or an unreadable file, and 3 if the output couldn't be written.
+option or an unreadable file, and 3 if the output couldn't be written. A closed pipe ends it
+quietly, with 141.
 
 ## The input
 Each file is CSV with a header. Columns may come in any order, and others are ignored.
@@ -47,16 +48,16 @@ Each file is CSV with a header. Columns may come in any order, and others are ig
 Each hour is settled by itself, in this order:
 
 1. Each team's reservations cover its own usage.
-2. Each team's spend commitments cover its own usage, starting with what no spare reservation would
-   reach.
+2. Each team's spend commitments cover its own usage, starting with what would be left if the spare
+   reservations were lent now.
 3. Spare reservations are lent.
 4. Spare spend commitments are lent.
 
 At each step, teams that want more than there is get it in proportion to their uncovered usage, and
 commitments that have more than is wanted give it in proportion to what they have spare. So all the
 usage that they share takes the same mix of them. It pays each one the fee for the part that it took,
-or that part's list price if that's lower. The rest of each fee is the purchaser's waste. NOTES.md
-explains this order, which isn't a search for the lowest bill.
+or that part's list price if that's lower. The rest of each fee is the purchaser's waste. This order
+isn't a search for the lowest bill, and NOTES.md's first two questions show what it can cost.
 
 ## The library
 In your own project, run `stet add DIR acme/discounts`, with this folder as DIR and any scope for
@@ -82,7 +83,7 @@ The proofs run from the library's inputs to the `Statement` that it returns.
 - An hour that has usage is settled exactly once, with just its own usage and the full capacity of
   the commitments in force. None gives more than it has, so nothing carries over.
 - No usage is discounted twice, or by more than the capacity that it took is worth. Covered usage
-  never costs more than list price.
+  never costs more than list price, taking a team's sizes of one family and region together.
 - A reservation covers only its own family and region. What counts as a team's `own` is covered only
   by that team's commitments.
 - A commitment is lent only if its team's eligible usage is all covered by that team's own
@@ -90,7 +91,8 @@ The proofs run from the library's inputs to the `Statement` that it returns.
 - The narrowest goes first. Usage takes from its team's spend commitments only if the team has itself
   used up its reservations for that family and region, and borrows from spend commitments only if
   everyone's reservations for it are used up.
-- No commitment is left idle while usage that it could cover pays list price.
+- No commitment is left idle while usage that it could cover has no discount. A reservation may still
+  be idle because a spend commitment covered that usage, while other usage has none.
 - What usage pays toward commitments is what they earn, and none earns the fee for its idle capacity.
 
 **The statement** (`Ledger.statement`)
@@ -110,9 +112,9 @@ The proofs run from the library's inputs to the `Statement` that it returns.
 - That valid input is accepted, that a repeated commitment id is refused, and the reason that's given
   for a refusal.
 - The amounts within the limits above: the proportions, which usage a spend commitment goes to first,
-  that a reservation's units cover all that they're worth, and the rate that usage pays. The function
-  that takes the lower of a fee and a list price is proved (src/rates.stet). That it's given the
-  right ones, and that its answers are what's charged, is only tested.
+  that a reservation's units cover all that they're worth, and the rate that usage pays. Two pieces
+  of this are proved by themselves: what some units are worth (`Demand.wanted` and `worth`), and the
+  lower of a fee and a list price (src/rates.stet). How they're put together is only tested.
 - That one team's fees never add to another's waste, and that only its purchaser pays for a fee above
   list price.
 - The order of the teams, which figures get the odd cents, and which way half a billionth goes.
@@ -127,4 +129,6 @@ that outlast the period.
 proved to fit are checked as the program runs, and would stop it before it gave a wrong statement.
 That accepted input never trips such a check is only tested, with the least and greatest amounts.
 
-A month of a million usage rows takes about a second. A year of 12 million takes 13 seconds and 1 GB.
+A month of a million usage rows takes under 3 seconds. A year of 12 million takes 25 seconds and 1 GB.
+Each hour looks through all of the period's commitments, so a great many short ones are slow: 260,000
+that last an hour each, over three years, take half a minute.
