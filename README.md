@@ -115,8 +115,8 @@ The proofs run from the library's inputs to the `Statement` that it returns.
   that a reservation's units cover all that they're worth, and the rate that usage pays. Two pieces
   of this are proved by themselves: what some units are worth (`Demand.wanted` and `worth`), and the
   lower of a fee and a list price (src/rates.stet). How they're put together is only tested.
-- That one team's fees never add to another's waste, and that only its purchaser pays for a fee above
-  list price.
+- That the fee for one team's reservation never moves another team's waste, and that only its
+  purchaser pays for a fee above list price.
 - The order of the teams, which figures get the odd cents, and which way half a billionth goes.
 - That the order of the input changes nothing, and that sharing leaves no team worse off than it
   would be alone.

@@ -398,7 +398,12 @@ fn expect_others_alike(a: Month, b: Month, team: Team, amount: fn(Account) -> In
   }
 }
 
-test "one team's fees never move another's waste" (month: Month, seed: u64, team: Team, fee: Fee) {
+test "a reservation's fee moves no other team's waste" (
+  month: Month,
+  seed: u64,
+  team: Team,
+  fee: Fee,
+) {
   for tried in [month, busy_month(seed)] {
     repriced = tried.with_reservation_fee(team, fee)
     expect_others_alike(tried, repriced, team, account => account.wasted)
