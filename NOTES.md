@@ -1,28 +1,7 @@
 # Notes
 
 ## Open questions
-1. **Which comes first: a team's own spend commitment, or another team's spare reservation?**
-   "Narrowest first" says the reservation. "A team's own commitment covers its eligible usage
-   before anyone else's" says the team's own, if it means anyone else's *commitment*. The team's own
-   goes first here. That keeps the sentence true however it's read, and no team pays to borrow while
-   its own commitment sits idle. Narrowest first then holds among a team's own commitments, and again
-   among those that are lent. The company's bill can be much higher than with the other order. Say
-   that A has a spend commitment and runs 100 of m5, C has a spare m5 reservation, and B runs 100 of
-   c5. Each commitment costs 50 and covers 100. Here the reservation is wasted, B pays list price and
-   the bill is 200. With every reservation first, it's 100. The month in test/large.sh comes to
-   823,211 here, and 795,604 that way.
-2. **Should a team's spend commitment be placed so as to leave the most for reservations?** Here it
-   goes first to the usage that would be left if the spare reservations were lent in proportion. That
-   estimate counts teams that turn out not to borrow. Say that A runs 100 of m5 and 100 of c5, B runs
-   100 of m5, each has such a spend commitment, and C has that reservation. A third of the
-   reservation is wasted, A pays list price for a third of its c5, and the bill is 183.33. It would be
-   150 if A's commitment all went to c5. Always finding that takes a search across teams and
-   families, and gives up lending in proportion. The question goes away if reservations come first.
-3. **What does a borrower pay?** The spec doesn't say. Here it pays the fee for the part that it
-   used, up to list price, and keeps the saving. The purchaser is relieved of that much waste, and
-   makes no profit. What a fee has above list price is its purchaser's waste, even if it's all used.
-4. **Who borrows when there isn't enough, and who lends when there's too much?** Here everyone does,
-   in proportion, so that no team gains by its name or its place in a file.
+None.
 
 ## Rules that must always hold
 1. No usage is discounted twice.
@@ -31,14 +10,38 @@
 4. A commitment covers only what it was bought for, and the narrowest is used first.
 5. The teams' charges add up to the whole bill, to the cent.
 6. My team never pays more than list price for its usage, and carries only its own waste.
+7. A commitment never discounts usage that its card leaves out, and no hour draws more than its fee.
+8. No fee goes to a smaller discount while usage with a deeper one on that card pays list price,
+   except that the purchaser's usage comes before other teams'.
+9. Input without cards is billed as it was before there were cards, to the cent.
 
 ## Other rules
+- A team's own spend commitment goes before another team's spare reservation, even where that raises
+  the company's bill. Narrowest first holds among a team's own commitments, and again among those
+  that are lent: reservations, then cards, then flat commitments.
+- A flat commitment is placed by an estimate: first on the usage that would be left if the spare
+  reservations were lent in proportion. The estimate counts teams that turn out not to borrow, and
+  doesn't count spare cards. A commitment with a card goes by its discounts, whatever its team might
+  later borrow.
+- A borrower pays the fee for the part that it used, up to list price, and keeps the saving. The
+  purchaser is relieved of that much waste, and makes no profit. What a fee has above list price is
+  its purchaser's waste, even if it's all used.
+- Shortage and surplus are shared in proportion, so that no team gains by its name or its place in a
+  file.
+- Usage on a card pays list price less its row's discount, rounded up to a billionth of a dollar,
+  out of the hour's fee. A row at 0% still covers usage, and draws its list price.
+- Cards with fewer rows go first, counting rows that have no price or no usage. Then the deepest
+  discount does, and then the card whose name sorts first.
+- For the size limit, a commitment with a card counts as what its fee would cover at the card's
+  deepest discount, even if that row has no price.
+- A card's second row for one region and family is refused, even if the two agree or no commitment
+  names the card. So is a commitment that's in force and names an unknown card, even if its fee is 0.
 - A team's sizes of one family and region are merged in each hour. A discount covers the same
   fraction of each size, and the list-price cap applies to their total.
 - Usage whose list cost is 0 takes none of a commitment. A row's size units are rounded up to a
   billionth.
-- A commitment that isn't in force during the period needs no price, and doesn't put its team on
-  the statement.
+- A commitment that isn't in force during the period needs no price or card, and doesn't put its
+  team on the statement.
 - Each row's list cost is rounded to the nearest billionth of a dollar, with a tie going to the even
   one, and the bill to the nearest cent, with half a cent going up. Teams nearest to their next cent
   get the odd cents, and ties are settled by name. `list_cost` and `borrowed_savings` each go to the
@@ -50,6 +53,6 @@
   a name. There's no list of teams, so a misspelled name is another team, and a team that only buys
   commitments lends all of them.
 - A negative quantity, such as a credit, is refused. So are a repeated price or commitment id, usage
-  with no price, a commitment with a cell that belongs to the other kind, and a header that repeats
-  a column that's read.
+  with no price, a commitment with a cell that belongs to the other kind, a spend commitment with
+  both a discount and a card or with neither, and a header that repeats a column that's read.
 - With `--csv`, a team name that a spreadsheet would run or turn into a number gets a leading `'`.
