@@ -25,12 +25,19 @@ pub type Benefit =
   | reservation(machine: Machine, count: Count)  // Any sizes of that family, in that region.
   | spend(discount: Percent)                     // Any usage, at this much below list price.
 
+// One row of a rate card, for every size of a family. The rows with one `card` make that card.
+pub data Rate { card: Name, region: Name, family: Name, discount: Percent }
+
 pub type Problem =
   | no_price(Machine)
   | repeated_price(Machine)
   | repeated_commitment(id: Text)
   | outside_period
   | too_large
+
+// These aren't cases of Problem, since a program that matches on all of those has to keep
+// compiling.
+pub type CardProblem = repeated_rate(Rate)
 
 pub Machine is Shown {
   fn text(self) -> Text { "{@family} {@size} in {@region}" }
@@ -44,6 +51,14 @@ pub Problem is Shown {
       :repeated_commitment(id) => "there's already a commitment called {id}"
       :outside_period => "the hour is outside the billing period"
       :too_large => "this takes a total past 9.2 billion, which is too large to count exactly"
+    }
+  }
+}
+
+pub CardProblem is Shown {
+  fn text(self) -> Text {
+    match self {
+      :repeated_rate(rate) => "{rate.card} already has a rate for {rate.family} in {rate.region}"
     }
   }
 }

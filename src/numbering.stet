@@ -9,7 +9,7 @@ pub fn Numbering.new() -> Numbering<Name> { Numbering {} }
 pub spec fn Numbering.size(self) -> Int { @numbers.size }
 
 // Returns the name's number, if it has one.
-pub spec fn Numbering.find(self, name: Name) -> Size? {
+pub fn Numbering.find(self, name: Name) -> Size? {
   claim if result is some(number) { number < @size() }
 
   @numbers.get(name)

@@ -81,3 +81,6 @@ internal fn PriceList.family_ranks(self) -> List<Size> {
 
   @families.ranks()
 }
+
+// Returns the number of a region and family, if any size of it has a price.
+internal fn PriceList.find_family(self, name: (Text, Text)) -> Size? { @families.find(name) }

@@ -1,0 +1,82 @@
+// Rate cards, which give a spend commitment a discount for each family and region that it covers.
+import ./inputs { CardProblem, Percent, Rate }
+import ./numbering { Numbering }
+import ./prices { PriceList }
+
+// `rows` has each card's discounts by region and family, at the number of its name.
+pub type RateCards {
+  names: Numbering<Text> = Numbering.new(),
+  rows: List<Map<(Text, Text), Percent>> = [],
+}
+  claim @rows.size == @names.size()
+
+// A card as an hour uses it.
+pub data Card {
+  rows: Size,                     // How many it has, with or without a price.
+  rank: Size,                     // The place of its name in alphabetical order.
+  discounts: Map<Size, Percent>,  // By the rank of the family and region.
+}
+
+pub fn RateCards.new() -> RateCards { RateCards {} }
+
+// Returns what a card's row for this region and family says, if it has one.
+pub spec fn RateCards.discount(self, card: Text, family: (Text, Text)) -> Percent? {
+  @rows[try @names.find(card)].get(family)
+}
+
+// A row that's refused leaves the cards as they were.
+pub fn RateCards.add(edit self, rate: Rate) fails CardProblem {
+  claim fails == ((old self).discount(rate.card, (rate.region, rate.family)) is not none)
+  claim if fails { identical(self, old self) }
+  claim if succeeds {
+    every card: Text {
+      every family: (Text, Text) {
+        @discount(card, family)
+          == if card == rate.card and family == (rate.region, rate.family) {
+            some(rate.discount)
+          } else {
+            (old self).discount(card, family)
+          }
+      }
+    }
+  }
+
+  family = (rate.region, rate.family)
+  if @find(rate.card) is some(known) and @rows[known].has(family) { fail :repeated_rate(rate) }
+
+  number = @names.number(rate.card)
+  if number == @rows.size { @rows.push(Map()) }
+  @rows[number][family] = rate.discount
+}
+
+// Returns the number of the card with this name, if there is one.
+internal fn RateCards.find(self, name: Text) -> Size? { @names.find(name) }
+
+internal fn RateCards.deepest_discount(self, number: Size) -> Percent {
+  claim every _, discount in @rows[number] { discount <= result }
+
+  @rows[number].values().max() else panic("a card begins with its first row")
+}
+
+// Returns every card, at its number. Rows with no price get no discount, since no usage has them.
+internal fn RateCards.by_number(self, prices: PriceList) -> List<Card> {
+  (ranks, family_ranks) = (@names.ranks(), prices.family_ranks())
+  List.filled_by(@rows.size, number => Card {
+    rows: @rows[number].size,
+    rank: ranks[number],
+    discounts: by_rank(@rows[number], prices, family_ranks),
+  })
+}
+
+fn by_rank(
+  rows: Map<(Text, Text), Percent>,
+  prices: PriceList,
+  family_ranks: [Size],
+) -> Map<Size, Percent> {
+  var discounts = Map<Size, Percent>()
+  for family, discount in rows {
+    if prices.find_family(family) is some(number) { discounts[family_ranks[number]] = discount }
+  }
+
+  discounts
+}
