@@ -1,8 +1,16 @@
 // The two sides of a discount within one hour: the usage that wants one, and the commitment that
 // gives it. Only this module can change either, so their claims hold throughout the program.
+import ./inputs { Percent }
 import ./shares { Nanos, portion }
 
-// A reservation is measured in size units, and a spend commitment in dollars at list price.
+// 100%, in the billionths that a Percent counts.
+const full_price = 100 * 1_000_000_000
+
+// What a commitment covers: one family and region, those on a card, or any usage.
+pub type Reach = family(Size) | card(Size) | anything
+
+// A reservation is measured in size units, and a flat spend commitment in dollars at list price.
+// One with a card has no such measure, since what its fee covers depends on the usage.
 pub type Kind = reservation | spend
 
 // Whether the commitment and the usage belong to the same team.
@@ -12,16 +20,31 @@ pub type Source = own | borrowed
 // reaches only its own family, and what counts as a team's own comes only from that team.
 pub type Route =
   | own_reservations(team: Size, family: Size)
+  | own_card(team: Size, card: Size)
   | own_spend(team: Size)
   | lent_reservations(family: Size)
+  | lent_card(card: Size)
   | lent_spend
+
+// Returns the route from this team's commitments on a card, which is also the one to its usage.
+pub fn card_route(team: Size, card: Size, source: Source) -> Route {
+  if source is :own { :own_card(team, card) } else { :lent_card(card) }
+}
 
 // Usage that commitments have covered, at list price, and what the team pays for it instead.
 pub data Covered { list_cost: Nanos = 0, paid: Nanos = 0 }
 
-// What usage took to get its discount: size units from reservations, and dollars at list price from
-// spend commitments.
-spec data Taken { units: Int = 0, dollars: Int = 0 }
+// What usage took to get its discount: size units from reservations, dollars at list price from
+// flat spend commitments, and draws on the fees of those with cards.
+spec data Taken { units: Int = 0, dollars: Int = 0, draws: [Draw] = [] }
+
+// Usage of this `list_cost` was covered at a card's `discount`, and `paid` came out of its fees.
+pub spec data Draw { card: Int, discount: Percent, list_cost: Int, paid: Int }
+
+// True if `paid` is `list_cost` less the discount, rounded up to a billionth.
+pub spec fn is_price_of(paid: Int, list_cost: Int, discount: Percent) -> Bool {
+  (paid - 1) * full_price < list_cost * (full_price - discount.units) <= paid * full_price
+}
 
 spec fn Taken.plus(self, kind: Kind, amount: Int) -> Taken {
   match kind {
@@ -49,19 +72,37 @@ pub type Demand {
   // No discount comes from nowhere.
   claim is_backed(@own, @own_taken, @units, @list_cost)
   claim is_backed(@borrowed, @borrowed_taken, @units, @list_cost)
+  // Usage on a card pays list price less its discount.
+  claim are_priced(@own_taken.draws) and are_priced(@borrowed_taken.draws)
 
-// True if `covered` is the dollars that were taken, and at most what the units that were taken are
-// worth, to usage with these `units` and this `list_cost`.
+spec fn are_priced(draws: [Draw]) -> Bool {
+  every draw in draws {
+    draw.paid > 0 and is_price_of(draw.paid, draw.list_cost, draw.discount)
+  }
+}
+
+// True if `covered` is the dollars that were taken or drawn for, and at most what the units that
+// were taken are worth, to usage with these `units` and this `list_cost`.
 spec fn is_backed(covered: Covered, taken: Taken, units: Int, list_cost: Int) -> Bool {
-  0 <= taken.dollars <= covered.list_cost
+  dollars = taken.dollars + taken.draws.sum(draw => draw.list_cost)
+  0 <= taken.dollars <= dollars <= covered.list_cost
     and taken.units >= 0
-    and (covered.list_cost - taken.dollars) * units <= taken.units * list_cost
+    and (covered.list_cost - dollars) * units <= taken.units * list_cost
 }
 
 // Returns how much it took from commitments of this kind and source, in their own measure.
 pub spec fn Demand.taken(self, kind: Kind, source: Source) -> Int {
   taken: Taken = if source is :own { @own_taken } else { @borrowed_taken }
   if kind is :reservation { taken.units } else { taken.dollars }
+}
+
+pub spec fn Demand.draws(self, source: Source) -> [Draw] {
+  if source is :own { @own_taken.draws } else { @borrowed_taken.draws }
+}
+
+// Returns how much it took from the fees of the commitments on this card.
+spec fn Demand.drawn(self, card: Size, source: Source) -> Int {
+  @draws(source).sum(draw => if draw.card == card { draw.paid } else { 0 })
 }
 
 pub spec fn Demand.route(self, kind: Kind, source: Source) -> Route {
@@ -80,12 +121,14 @@ pub spec fn Demand.taken_by(self, route: Route) -> Int {
     } else {
       0
     }
+    :own_card(team, card) => if @team == team { @drawn(card, :own) } else { 0 }
     :own_spend(team) => if @team == team { @taken(:spend, :own) } else { 0 }
     :lent_reservations(family) => if @family == family {
       @taken(:reservation, :borrowed)
     } else {
       0
     }
+    :lent_card(card) => @drawn(card, :borrowed)
     :lent_spend => @taken(:spend, :borrowed)
   }
 }
@@ -153,13 +196,18 @@ proof fn at_most_pro_rata(
 }
 
 // True if this is `before`, with perhaps more of it covered by commitments of this kind and source.
-pub spec fn Demand.follows(self, before: Demand, kind: Kind, source: Source) -> Bool {
+// If `kind` is none, they're those with cards.
+pub spec fn Demand.follows(self, before: Demand, kind: Kind?, source: Source) -> Bool {
   @team == before.team
     and @family == before.family
     and @units == before.units
     and @list_cost == before.list_cost
     and @uncovered() <= before.uncovered()
     and (if source is :own { @borrowed == before.borrowed } else { @own == before.own })
+    and (every other_source: Source {
+      @draws(other_source) == before.draws(other_source)
+        or (kind is none and other_source == source and before.uncovered() > 0)
+    })
     and every other_kind: Kind {
       every other_source: Source {
         @taken(other_kind, other_source) == before.taken(other_kind, other_source)
@@ -191,10 +239,53 @@ pub fn Demand.cover(edit self, kind: Kind, source: Source, amount: Nanos, paymen
   }
 }
 
-// One hour of one commitment. A reservation has a `family`, and a spend commitment has none.
+// Returns what it would pay to cover the rest at a card's discount.
+pub fn Demand.price_at(self, discount: Percent) -> Nanos {
+  claim is_price_of(result, @uncovered(), discount)
+  claim (result == 0) == (@uncovered() == 0)
+
+  @uncovered().mul_div(full_price - discount.units, full_price, :ceiling) else panic("a part fits")
+}
+
+// Covers as much as `payment` buys at a card's discount.
+pub fn Demand.draw(edit self, source: Source, card: Size, discount: Percent, payment: Nanos) {
+  require payment <= @price_at(discount)
+  claim @paid() == (old self).paid() + payment
+  claim if payment == (old self).price_at(discount) { @uncovered() == 0 }
+  claim every route: Route {
+    @taken_by(route)
+      == (old self).taken_by(route)
+        + if route == card_route(@team, card, source) { payment } else { 0 }
+  }
+
+  claim @follows(old self, none, source)
+  claim every draw in @draws(source) {
+    (old self).draws(source).has(draw)
+      or (payment > 0 and draw.card == card and draw.discount == discount)
+  }
+
+  if payment == 0 { return }
+  list_cost = if payment == @price_at(discount) {
+    @uncovered()
+  } else {
+    payment.mul_div(full_price, full_price - discount.units, :floor) else panic("a part fits")
+  }
+
+  edit covered = if source is :own { @own } else { @borrowed }
+  covered.list_cost += list_cost
+  covered.paid += payment
+
+  spec draws = @draws(source) + [Draw { card, discount, list_cost, paid: payment }]
+  match source {
+    :own => @own_taken = proof_only(Taken { ..@own_taken, draws })
+    :borrowed => @borrowed_taken = proof_only(Taken { ..@borrowed_taken, draws })
+  }
+}
+
+// One hour of one commitment. The capacity of one with a card is its fee.
 pub type Supply {
   pub readonly team: Size,
-  pub readonly family: Size?,
+  pub readonly reach: Reach,
   pub readonly capacity: Nanos,
   pub readonly fee: Nanos,
   pub readonly kept: Nanos = 0,    // The capacity that its own team used.
@@ -207,24 +298,36 @@ pub type Supply {
   // Usage never pays for capacity that sat idle.
   claim @earned * @capacity <= @fee * (@kept + @lent) and @earned <= @fee
 
-pub fn Supply.new(team: Size, family: Size?, capacity: Nanos, fee: Nanos) -> Supply {
+pub fn Supply.new(team: Size, reach: Reach, capacity: Nanos, fee: Nanos) -> Supply {
   require capacity > 0
 
-  Supply { team, family, capacity, fee }
+  Supply { team, reach, capacity, fee }
 }
 
-pub fn Supply.kind(self) -> Kind {
-  if @family is none { :spend } else { :reservation }
+// Returns none for a commitment with a card.
+pub fn Supply.kind(self) -> Kind? {
+  match @reach {
+    :family(_) => Kind.reservation
+    :card(_) => none
+    :anything => Kind.spend
+  }
+}
+
+// Returns the family that it's tied to, if it's a reservation.
+pub fn Supply.family(self) -> Size? {
+  if @reach is :family(family) { family } else { none }
 }
 
 pub fn Supply.spare(self) -> Nanos { @capacity - @kept - @lent }
 
 pub spec fn Supply.route(self, source: Source) -> Route {
-  match (@family, source) {
-    (some(family), :own) => :own_reservations(@team, family)
-    (none, :own) => :own_spend(@team)
-    (some(family), :borrowed) => :lent_reservations(family)
-    (none, :borrowed) => :lent_spend
+  match (@reach, source) {
+    (:family(family), :own) => :own_reservations(@team, family)
+    (:card(card), :own) => :own_card(@team, card)
+    (:anything, :own) => :own_spend(@team)
+    (:family(family), :borrowed) => :lent_reservations(family)
+    (:card(card), :borrowed) => :lent_card(card)
+    (:anything, :borrowed) => :lent_spend
   }
 }
 
@@ -244,7 +347,7 @@ pub fn Supply.fee_for(self, amount: Nanos) -> Nanos {
 // True if this is `before`, with perhaps more of it given to `source`.
 pub spec fn Supply.follows(self, before: Supply, source: Source) -> Bool {
   @team == before.team
-    and @family == before.family
+    and @reach == before.reach
     and @capacity == before.capacity
     and @fee == before.fee
     and @spare() <= before.spare()

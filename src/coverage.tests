@@ -11,10 +11,24 @@ test "usage that a reservation half covers wants half as much of anything else" 
 }
 
 test "a commitment that's used in thirds earns its whole fee" {
-  var supply = Supply.new(team: 0, family: none, capacity: 3, fee: 100)
+  var supply = Supply.new(team: 0, reach: :anything, capacity: 3, fee: 100)
   for source in [Source.own, Source.borrowed, Source.borrowed] {
     supply.give(source, 1, supply.fee_for(1))
   }
 
   expect (supply.kept, supply.lent, supply.earned) == (1, 2, 100)
+}
+
+test "a fee of 3 covers 6 at 50% off, or 3.75 at 20% off" {
+  (discount, list_cost): (Percent, Nanos) = each((50, 600), (20, 375), (0, 300))
+  var demand = Demand.new(team: 0, family: 0, units: 8, list_cost: 1000)
+  demand.draw(:own, card: 0, discount: discount, payment: 300)
+  expect demand.own == Covered { list_cost, paid: 300 }
+}
+
+test "the least usage still pays something on a card, and no more is covered than there is" {
+  var demand = Demand.new(team: 0, family: 0, units: 1, list_cost: 3)
+  expect demand.price_at(99.999999999) == 1
+  demand.draw(:borrowed, card: 0, discount: 99.999999999, payment: 1)
+  expect demand.borrowed == Covered { list_cost: 3, paid: 1 }
 }

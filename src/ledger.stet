@@ -7,7 +7,7 @@ import ./accounts {
 }
 import ./calendar { Hour, Period }
 import ./cents { is_nearest, nanos_per_cent }
-import ./coverage { Demand, Supply }
+import ./coverage { Demand, Reach, Supply }
 import ./inputs { Commitment, Number, Problem, Usage }
 import ./numbering { Numbering }
 import ./pools { Market }
@@ -42,7 +42,7 @@ type Holding {
   id: Text,
   team: Size,
   term: Period,
-  family: Size?,
+  reach: Reach,
   capacity: Nanos,
   hourly_fee: Nanos,
   fees: Nanos,
@@ -91,14 +91,14 @@ pub fn Ledger.add_commitment(edit self, commitment: Commitment) fails Problem {
   // One that has expired may be for a machine that no longer has a price.
   hours = commitment.term.hours_shared_with(@period)
   if hours > 0 {
-    (family, capacity) = hourly_capacity(commitment, @prices)
+    (reach, capacity) = hourly_capacity(commitment, @prices)
     fees = commitment.hourly_fee.units.checked_mul(hours) else fail :too_large
     (@fees_and_list_cost, @capacity) = (add(@fees_and_list_cost, fees), add(@capacity, capacity))
     @holdings.push(Holding {
       id: commitment.id,
       team: @teams.number(commitment.team),
       term: commitment.term,
-      family,
+      reach,
       capacity,
       hourly_fee: commitment.hourly_fee.units,
       fees,
@@ -108,19 +108,19 @@ pub fn Ledger.add_commitment(edit self, commitment: Commitment) fails Problem {
   _ = @commitment_ids.add(commitment.id)
 }
 
-// Returns the family that a commitment is tied to, if any, and how much it covers in an hour.
-fn hourly_capacity(commitment: Commitment, prices: PriceList) -> (Size?, Nanos) fails Problem {
+// Returns what a commitment covers, and how much of that in an hour.
+fn hourly_capacity(commitment: Commitment, prices: PriceList) -> (Reach, Nanos) fails Problem {
   claim if succeeds { is_benefit_of(commitment, prices, result.0, result.1) }
 
   match commitment.benefit {
     :reservation(machine, count) => {
       one = prices.load(machine, 1)
-      (one.family, one.units.checked_mul(count) else fail :too_large)
+      (:family(one.family), one.units.checked_mul(count) else fail :too_large)
     }
     :spend(discount) => {
       whole: Number = 100
       capacity = commitment.hourly_fee.units.mul_div(whole.units, (whole - discount).units, :floor)
-      (none, capacity else fail :too_large)
+      (:anything, capacity else fail :too_large)
     }
   }
 }
@@ -327,8 +327,13 @@ fn supplies(holdings: [Holding], hour: Hour, ranks: Ranks) -> List<Supply> {
   var found = List<Supply>()
   for holding in holdings {
     if not holding.term.has(hour) or holding.capacity == 0 { continue }
-    family = holding.family.map(number => ranks.families[number])
-    found.push(Supply.new(ranks.teams[holding.team], family, holding.capacity, holding.hourly_fee))
+    reach: Reach = if holding.reach is :family(number) {
+      :family(ranks.families[number])
+    } else {
+      holding.reach
+    }
+
+    found.push(Supply.new(ranks.teams[holding.team], reach, holding.capacity, holding.hourly_fee))
   }
 
   found

@@ -44,7 +44,7 @@ spec fn Ledger.holds(self, holding: Holding, commitment: Commitment) -> Bool {
   @teams.find(commitment.team) == holding.team
     and holding.term == commitment.term
     and holding.hourly_fee == commitment.hourly_fee.units
-    and is_benefit_of(commitment, @prices, holding.family, holding.capacity)
+    and is_benefit_of(commitment, @prices, holding.reach, holding.capacity)
 }
 
 // A reservation covers `count` machines' units in their family. A spend commitment covers any
@@ -52,19 +52,20 @@ spec fn Ledger.holds(self, holding: Holding, commitment: Commitment) -> Bool {
 spec fn is_benefit_of(
   commitment: Commitment,
   prices: PriceList,
-  family: Size?,
+  reach: Reach,
   capacity: Int,
 ) -> Bool {
   match commitment.benefit {
     :reservation(machine, count) => {
       prices.units_of(machine) is some(units)
-        and family is not none
+        and reach is :family(family)
         and family == prices.family_of(machine)
         and capacity == units * count
     }
     :spend(discount) => {
       whole = 100 * 1_000_000_000
-      family is none and capacity == commitment.hourly_fee.units * whole / (whole - discount.units)
+      reach is :anything
+        and capacity == commitment.hourly_fee.units * whole / (whole - discount.units)
     }
   }
 }
@@ -101,10 +102,14 @@ spec fn lines_in(usage: HourOfUsage, ranks: Ranks) -> [UsageLine] {
 spec fn offers_in(holdings: [Holding], hour: Hour, ranks: Ranks) -> [Offer] {
   holdings.filter(holding => holding.term.has(hour) and holding.capacity > 0).map(holding => Offer {
     team: rank_of(holding.team, ranks.teams),
-    family: if holding.family is some(family) { rank_of(family, ranks.families) } else { none },
+    reach: ranked(holding.reach, ranks),
     capacity: holding.capacity,
     fee: holding.hourly_fee,
   })
+}
+
+spec fn ranked(reach: Reach, ranks: Ranks) -> Reach? {
+  if reach is :family(number) { Reach.family(try ranks.families.get(number)) } else { reach }
 }
 
 spec fn rank_of(number: Size, ranks: [Size]) -> Int {

@@ -1,7 +1,7 @@
 // Lends spend commitments, each a capacity and a fee, to usage with these list costs.
 fn lend(commitments: [(Nanos, Nanos)], list_costs: [Nanos]) -> Market {
   var market = Market {
-    supplies: commitments.map(((capacity, fee)) => Supply.new(0, none, capacity, fee)),
+    supplies: commitments.map(((capacity, fee)) => Supply.new(0, :anything, capacity, fee)),
     demands: list_costs.map(list_cost => Demand.new(1, 0, 1, list_cost)),
   }
 

@@ -104,7 +104,7 @@ fn find_pools(market: Market, kind: Kind, source: Source) -> Map<Scope, Pool> {
 
     if supply.kind() != kind { continue }
     empty = Pool { kind, source, supplies: [], demands: [] }
-    pools.get_or_insert(scope(kind, source, supply.team, supply.family), empty).supplies.push(at)
+    pools.get_or_insert(scope(kind, source, supply.team, supply.family()), empty).supplies.push(at)
   }
 
   for at, demand in market.demands {
@@ -131,7 +131,7 @@ spec fn is_within(key: Scope, pool: Pool, market: Market, kind: Kind, source: So
     and (every i in pool.supplies {
       market.supplies.get(i) is some(supply)
         and supply.kind() == kind
-        and scope(kind, source, supply.team, supply.family) == key
+        and scope(kind, source, supply.team, supply.family()) == key
     })
     and every j in pool.demands {
       market.demands.get(j) is some(demand)
@@ -148,7 +148,7 @@ spec fn is_pooled(
   source: Source,
 ) -> Bool {
   if market.supplies.get(i) is some(supply) and supply.kind() == kind {
-    pools.get(scope(kind, source, supply.team, supply.family)) is some(pool)
+    pools.get(scope(kind, source, supply.team, supply.family())) is some(pool)
       and pool.supplies.has(i)
   } else {
     true

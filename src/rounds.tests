@@ -8,10 +8,12 @@ const compute = 1
 
 // In these tests a size unit lists at 1, and every commitment is at half price.
 fn reservation(team: Size, family: Size, units: Nanos) -> Supply {
-  Supply.new(team, family, capacity: units, fee: units / 2)
+  Supply.new(team, :family(family), capacity: units, fee: units / 2)
 }
 
-fn spend(team: Size, capacity: Nanos) -> Supply { Supply.new(team, none, capacity, capacity / 2) }
+fn spend(team: Size, capacity: Nanos) -> Supply {
+  Supply.new(team, :anything, capacity, capacity / 2)
+}
 
 fn usage(team: Size, family: Size, units: Nanos) -> Demand {
   Demand.new(team, family, units, units)

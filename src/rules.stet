@@ -1,11 +1,11 @@
 // The rules that every hour has to keep, as the proofs state them. Nothing here runs, and nothing
 // here uses the code that forms the pools.
-import ./coverage { Demand, Route, Supply }
+import ./coverage { Demand, Reach, Route, Supply }
 import ./pools { Market }
 
 // What a demand and a supply are, apart from what the hour does with them.
 pub spec data UsageLine { team: Int, family: Int, units: Int, list_cost: Int }
-pub spec data Offer { team: Int, family: Int?, capacity: Int, fee: Int }
+pub spec data Offer { team: Int, reach: Reach?, capacity: Int, fee: Int }
 
 pub spec fn usage_lines(demands: [Demand]) -> [UsageLine] {
   demands.map(demand => UsageLine {
@@ -19,7 +19,7 @@ pub spec fn usage_lines(demands: [Demand]) -> [UsageLine] {
 pub spec fn offers(supplies: [Supply]) -> [Offer] {
   supplies.map(supply => Offer {
     team: supply.team,
-    family: supply.family,
+    reach: supply.reach,
     capacity: supply.capacity,
     fee: supply.fee,
   })
@@ -36,7 +36,7 @@ pub spec fn keeps_every_rule(market: Market) -> Bool {
 }
 
 pub spec fn is_eligible(demand: Demand, supply: Supply) -> Bool {
-  supply.family is none or supply.family == demand.family
+  supply.reach is :anything or supply.family() == demand.family
 }
 
 // True if nothing has been given, taken or paid yet.
@@ -83,7 +83,7 @@ pub spec fn nothing_idles(market: Market) -> Bool {
 pub spec fn narrowest_comes_first(market: Market) -> Bool {
   every supply in market.supplies {
     every demand in market.demands {
-      if supply.family == demand.family {
+      if supply.family() == demand.family {
         (demand.team != supply.team
             or demand.taken(:spend, :own) == 0
             or supply.kept == supply.capacity)
