@@ -265,7 +265,7 @@ internal fn Ledger.books(self) -> Books {
       demands: demands(usage, ranks),
     }
 
-    rounds.apply(edit market)
+    rounds.apply(edit market, cards: [])
     spec before = accounts
     post(edit accounts, market)
     proof one_more_posted(accounts, before, opening, markets, market)

@@ -35,17 +35,18 @@ pub spec fn Market.allows(self, pool: Pool) -> Bool {
   }
 }
 
-// True if this is `before`, after some sharing of this kind and source alone.
-pub spec fn Market.follows(self, before: Market, kind: Kind, source: Source) -> Bool {
+// True if this is `before`, after some sharing of this kind and source alone. If `kind` is none, it
+// was of commitments with cards.
+pub spec fn Market.follows(self, before: Market, kind: Kind?, source: Source) -> Bool {
   supplies_follow(@supplies, before.supplies, source)
     and demands_follow(@demands, before.demands, kind, source)
 }
 
-spec fn supplies_follow(now: [Supply], before: [Supply], source: Source) -> Bool {
+pub spec fn supplies_follow(now: [Supply], before: [Supply], source: Source) -> Bool {
   now.size == before.size and every at in 0..now.size { now[at].follows(before[at], source) }
 }
 
-spec fn demands_follow(now: [Demand], before: [Demand], kind: Kind, source: Source) -> Bool {
+pub spec fn demands_follow(now: [Demand], before: [Demand], kind: Kind?, source: Source) -> Bool {
   now.size == before.size and every at in 0..now.size { now[at].follows(before[at], kind, source) }
 }
 
@@ -96,7 +97,14 @@ pub fn Market.share(edit self, pool: Pool, wants: [Nanos]) {
   // so that one that costs more can't draw on what another saves.
   proof trade_balances(at_list, at_fees)
   cover(edit @demands, pool, proof_only(route), received, payments: trade(at_list, at_fees))
-  give(edit @supplies, pool, proof_only(route), given, payments: trade(at_fees, at_list))
+  give(
+    edit @supplies,
+    pool.supplies,
+    pool.source,
+    proof_only(route),
+    given,
+    payments: trade(at_fees, at_list),
+  )
 }
 
 // Shares until one side of the pool runs out.
@@ -145,17 +153,19 @@ fn cover(
   }
 }
 
-fn give(
+// Takes each of `amounts` from the supply at that one of `positions`.
+pub fn give(
   edit supplies: [Supply],
-  pool: Pool,
+  positions: [Size],
+  source: Source,
   route: ProofOnly<Route>,
   amounts: [Nanos],
   payments: [Nanos],
 ) {
-  require payments.size == pool.supplies.size
-  proved require amounts.size == pool.supplies.size
-  proved require every at in pool.supplies {
-    at < supplies.size and supplies[at].route(pool.source) == route
+  require payments.size == positions.size
+  proved require amounts.size == positions.size
+  proved require every at in positions {
+    at < supplies.size and supplies[at].route(source) == route
   }
 
   claim every other: Route {
@@ -166,10 +176,10 @@ fn give(
 
   claim supplies.sum(supply => supply.earned)
     == (old supplies).sum(supply => supply.earned) + payments.sum()
-  claim supplies_follow(supplies, old supplies, pool.source)
-  claim every k, at in pool.supplies {
+  claim supplies_follow(supplies, old supplies, source)
+  claim every k, at in positions {
     at < supplies.size and supplies[at].spare() <= (old supplies)[at].spare() - amounts[k]
   }
 
-  for k, at in pool.supplies { supplies[at].give(pool.source, amounts[k], payments[k]) }
+  for k, at in positions { supplies[at].give(source, amounts[k], payments[k]) }
 }

@@ -1,4 +1,6 @@
 // Decides which commitments meet which usage in an hour, and in what order.
+import ./card_rounds { run_card_round }
+import ./cards { Card }
 import ./coverage { Demand, Kind, Source, Supply }
 import ./pools { Market, Pool }
 import ./rules {
@@ -8,7 +10,7 @@ import ./shares { Nanos, split }
 
 // Applies the hour's commitments. Each team uses its own before any are lent, and within each of
 // those two stages the narrowest go first.
-pub fn apply(edit market: Market) {
+pub fn apply(edit market: Market, cards: [Card]) {
   proved require is_untouched(market)
   claim keeps_every_rule(market)
 
@@ -18,9 +20,11 @@ pub fn apply(edit market: Market) {
 
   proof untouched_is_balanced(market)
   run_round(edit market, :reservation, :own)
+  run_card_round(edit market, cards, :own)
   spend_beyond_reservations(edit market)
   run_round(edit market, :spend, :own)
   run_round(edit market, :reservation, :borrowed)
+  run_card_round(edit market, cards, :borrowed)
   run_round(edit market, :spend, :borrowed)
 
   prove rules.stays_on_route(market)
@@ -52,7 +56,7 @@ fn run_round(edit market: Market, kind: Kind, source: Source) {
   for _, pool in find_pools(market, kind, source) { market.settle(pool) }
 }
 
-// Puts each team's spend commitments first to the usage that no spare reservation would reach.
+// Puts each team's flat spend commitments first to the usage that no spare reservation would reach.
 // Otherwise they could crowd out a reservation, while other usage went at list price.
 fn spend_beyond_reservations(edit market: Market) {
   claim market.imbalance() == (old market).imbalance() and market.follows(old market, :spend, :own)
