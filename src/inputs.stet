@@ -25,6 +25,10 @@ pub type Benefit =
   | reservation(machine: Machine, count: Count)  // Any sizes of that family, in that region.
   | spend(discount: Percent)                     // Any usage, at this much below list price.
 
+// A spend commitment that covers just the families and regions on its rate card, each at that row's
+// discount. It isn't a Benefit, since a program that matches on all of those has to keep compiling.
+pub data CardCommitment { id: Name, team: Name, term: Period, hourly_fee: Amount, card: Name }
+
 // One row of a rate card, for every size of a family. The rows with one `card` make that card.
 pub data Rate { card: Name, region: Name, family: Name, discount: Percent }
 
@@ -35,9 +39,8 @@ pub type Problem =
   | outside_period
   | too_large
 
-// These aren't cases of Problem, since a program that matches on all of those has to keep
-// compiling.
-pub type CardProblem = repeated_rate(Rate)
+// These aren't cases of Problem, which programs may match on in full too.
+pub type CardProblem = repeated_rate(Rate) | no_card(name: Text)
 
 pub Machine is Shown {
   fn text(self) -> Text { "{@family} {@size} in {@region}" }
@@ -59,6 +62,7 @@ pub CardProblem is Shown {
   fn text(self) -> Text {
     match self {
       :repeated_rate(rate) => "{rate.card} already has a rate for {rate.family} in {rate.region}"
+      :no_card(name) => "there's no rate card called {name}"
     }
   }
 }

@@ -6,9 +6,10 @@ import ./accounts {
   Account, Column, costs_add_up, fees_carried, post, posting, undiscounted, usage_total,
 }
 import ./calendar { Hour, Period }
+import ./cards { RateCards }
 import ./cents { is_nearest, nanos_per_cent }
 import ./coverage { Demand, Reach, Supply }
-import ./inputs { Commitment, Number, Problem, Usage }
+import ./inputs { Amount, CardCommitment, CardProblem, Commitment, Number, Percent, Problem, Usage }
 import ./numbering { Numbering }
 import ./pools { Market }
 import ./prices { PriceList }
@@ -20,6 +21,7 @@ import ./statements { Statement }
 pub type Ledger {
   period: Period,
   prices: PriceList,
+  cards: RateCards,
   teams: Numbering<Text> = Numbering.new(),
   commitment_ids: Set<Text> = Set(),
   holdings: List<Holding> = [],
@@ -51,11 +53,16 @@ type Holding {
 type HourOfUsage { by_team_and_family: Map<(Size, Size), Used> = Map(), units: Nanos = 0 }
 type Used { units: Nanos = 0, list_cost: Nanos = 0 }
 
-pub fn Ledger.new(period: Period, take prices: PriceList) -> Ledger {
+pub fn Ledger.new(
+  period: Period,
+  take prices: PriceList,
+  take cards: RateCards = RateCards.new(),
+) -> Ledger {
   claim result.period == period and identical(result.prices, prices)
+  claim identical(result.cards, cards)
   claim result.holdings.is_empty() and result.hours.size == 0
 
-  Ledger { period, prices }
+  Ledger { period, prices, cards }
 }
 
 // A commitment that's refused leaves the ledger as it was.
@@ -89,23 +96,86 @@ pub fn Ledger.add_commitment(edit self, commitment: Commitment) fails Problem {
   if @commitment_ids.has(commitment.id) { fail :repeated_commitment(commitment.id) }
 
   // One that has expired may be for a machine that no longer has a price.
-  hours = commitment.term.hours_shared_with(@period)
-  if hours > 0 {
+  if commitment.term.hours_shared_with(@period) > 0 {
     (reach, capacity) = hourly_capacity(commitment, @prices)
-    fees = commitment.hourly_fee.units.checked_mul(hours) else fail :too_large
-    (@fees_and_list_cost, @capacity) = (add(@fees_and_list_cost, fees), add(@capacity, capacity))
-    @holdings.push(Holding {
-      id: commitment.id,
-      team: @teams.number(commitment.team),
-      term: commitment.term,
+    @hold(
+      commitment.id,
+      commitment.team,
+      commitment.term,
+      commitment.hourly_fee,
       reach,
       capacity,
-      hourly_fee: commitment.hourly_fee.units,
-      fees,
-    })
+      most_covered: capacity,
+    )
   }
 
   _ = @commitment_ids.add(commitment.id)
+}
+
+// Adds a spend commitment that has one of the ledger's rate cards. No other commitment of either
+// sort may have its id. One that's refused leaves the ledger as it was.
+pub fn Ledger.add_card_commitment(edit self, commitment: CardCommitment)
+    fails Problem | CardProblem {
+  spec in_force = commitment.term.hours_shared_with(old @period)
+
+  claim if fails { identical(self, old self) }
+  claim @follows(old self) and identical(@hours, old @hours)
+
+  // It's held once, as it was bought, whatever its fee.
+  claim if succeeds and in_force > 0 {
+    @holdings.last() is some(holding)
+      and @holdings == old @holdings + [holding]
+      and @holds_on_card(holding, commitment)
+  } else {
+    @holdings == old @holdings
+  }
+
+  // Its fees go to the team that bought it, and to no other.
+  claim if succeeds {
+    every team: Text {
+      @fees_of(team)
+        == (old self).fees_of(team)
+          + if team == commitment.team { commitment.hourly_fee.units * in_force } else { 0 }
+    }
+  }
+
+  claim every team: Text { @list_cost_of(team) == (old self).list_cost_of(team) }
+
+  CardCommitment { id, team, term, hourly_fee, card } = commitment
+  if @commitment_ids.has(id) { fail Problem.repeated_commitment(id) }
+
+  // One that has expired may name a card that's been withdrawn.
+  if term.hours_shared_with(@period) > 0 {
+    number = @cards.find(card) else fail CardProblem.no_card(card)
+    most_covered = covered_by(hourly_fee, @cards.deepest_discount(number))
+    @hold(id, team, term, hourly_fee, :card(number), hourly_fee.units, most_covered)
+  }
+
+  _ = @commitment_ids.add(id)
+}
+
+// Records a commitment that's in force. `most_covered` is what it counts for in the size limit.
+fn Ledger.hold(
+  edit self,
+  id: Text,
+  team: Text,
+  term: Period,
+  hourly_fee: Amount,
+  reach: Reach,
+  capacity: Nanos,
+  most_covered: Nanos,
+) fails Problem {
+  fees = hourly_fee.units.checked_mul(term.hours_shared_with(@period)) else fail :too_large
+  (@fees_and_list_cost, @capacity) = (add(@fees_and_list_cost, fees), add(@capacity, most_covered))
+  @holdings.push(Holding {
+    id,
+    team: @teams.number(team),
+    term,
+    reach,
+    capacity,
+    hourly_fee: hourly_fee.units,
+    fees,
+  })
 }
 
 // Returns what a commitment covers, and how much of that in an hour.
@@ -117,12 +187,14 @@ fn hourly_capacity(commitment: Commitment, prices: PriceList) -> (Reach, Nanos) 
       one = prices.load(machine, 1)
       (:family(one.family), one.units.checked_mul(count) else fail :too_large)
     }
-    :spend(discount) => {
-      whole: Number = 100
-      capacity = commitment.hourly_fee.units.mul_div(whole.units, (whole - discount).units, :floor)
-      (:anything, capacity else fail :too_large)
-    }
+    :spend(discount) => (:anything, covered_by(commitment.hourly_fee, discount))
   }
+}
+
+// Returns the list cost that a fee pays for at this discount.
+fn covered_by(fee: Amount, discount: Percent) -> Nanos fails Problem {
+  whole: Number = 100
+  fee.units.mul_div(whole.units, (whole - discount).units, :floor) else fail :too_large
 }
 
 // Usage of the same team, machine and hour adds up. Usage that's refused leaves the ledger as it
@@ -245,6 +317,7 @@ internal fn Ledger.books(self) -> Books {
   }
 
   ranks = @ranks()
+  cards = @cards.by_number(@prices)
   holdings = @holdings.sorted_by(holding => holding.id[..])
 
   var accounts = opening_accounts(holdings, ranks)
@@ -265,7 +338,7 @@ internal fn Ledger.books(self) -> Books {
       demands: demands(usage, ranks),
     }
 
-    rounds.apply(edit market, cards: [])
+    rounds.apply(edit market, cards)
     spec before = accounts
     post(edit accounts, market)
     proof one_more_posted(accounts, before, opening, markets, market)

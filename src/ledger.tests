@@ -1,4 +1,4 @@
-import ./inputs { Amount, Benefit, Machine, Percent, Positive, Price }
+import ./inputs { Amount, Benefit, Machine, Percent, Positive, Price, Rate }
 import ./statements { Charge }
 
 fn m5(size: Str) -> Machine { Machine { region: "west", family: "m5", size } }
@@ -12,12 +12,22 @@ fn ledger_for(period: Period) -> Ledger {
   prices.add(Price { machine: m5("large"), units: 4, hourly_price: 1 })
   prices.add(Price { machine: m5("xlarge"), units: 8, hourly_price: 2 })
   prices.add(Price { machine: m5("trial"), units: 4, hourly_price: 0 })
-  Ledger.new(period, prices)
+
+  // The deepest row of steep has no price.
+  var cards = RateCards.new()
+  cards.add(Rate { card: "half", region: "west", family: "m5", discount: 50 })
+  cards.add(Rate { card: "steep", region: "west", family: "m5", discount: 10 })
+  cards.add(Rate { card: "steep", region: "north", family: "r6", discount: 99 })
+  Ledger.new(period, prices, cards)
 }
 
 // Adds a commitment that's named after its team.
 fn Ledger.buy(edit self, team: Str, term: Period, hourly_fee: Amount, benefit: Benefit) {
   @add_commitment(Commitment { id: team, team, term, hourly_fee, benefit })
+}
+
+fn Ledger.buy_on_card(edit self, team: Str, term: Period, hourly_fee: Amount, card: Str) {
+  @add_card_commitment(CardCommitment { id: team, team, term, hourly_fee, card })
 }
 
 fn Ledger.run(edit self, hour: u8, team: Str, size: Str, quantity: Amount) {
@@ -193,6 +203,58 @@ test "an hour's size units can't overflow" {
   expect ledger.run(0, "web", "large", 2_000_000_000) fails :too_large
 }
 
+test "a card's row covers every size, and its fee is lent at the same rate and then wasted" {
+  var ledger = ledger_for(hours(0, 2))
+  ledger.buy_on_card("web", hours(0, 9), 3, "half")
+  ledger.run(0, "web", "large", 1)
+  ledger.run(0, "ads", "xlarge", 1)
+  ledger.run(1, "web", "xlarge", 4)
+  expect ledger.lines() == [
+    "ads 0.00 + 0.00 + 1.00 + 0.00 = 1.00, saved 1.00",
+    "web 2.00 + 3.50 + 0.00 + 1.50 = 7.00, saved 0.00",
+  ]
+}
+
+test "a card with no fee covers nothing" {
+  var ledger = ledger_for(hours(0, 1))
+  ledger.buy_on_card("web", hours(0, 1), 0, "half")
+  ledger.run(0, "web", "large", 1)
+  expect ledger.lines() == ["web 1.00 + 0.00 + 0.00 + 0.00 = 1.00, saved 0.00"]
+}
+
+test "only a commitment that's in force needs its card" {
+  var ledger = ledger_for(hours(5, 6))
+  ledger.buy_on_card("web", each(hours(0, 5), hours(6, 9)), 1, "retired")
+  expect ledger.buy_on_card("ads", hours(0, 6), each(0, 1), "Half") fails CardProblem.no_card(
+    "Half"
+  )
+  expect ledger.statement() == Statement { teams: [], bill: 0 }
+}
+
+test "commitments with and without cards can't share an id" {
+  var ledger = ledger_for(hours(0, 1))
+  ledger.buy("ads", hours(0, 1), 1, :spend(50))
+  ledger.buy_on_card("web", each(hours(0, 1), hours(5, 6)), 1, "half")
+  expect ledger.buy_on_card("ads", hours(0, 1), 1, "half") fails Problem.repeated_commitment(_)
+  expect ledger.buy("web", hours(0, 1), 1, :spend(50)) fails :repeated_commitment(_)
+}
+
+test "the size limit counts a card at its deepest discount, even one with no price" {
+  var ledger = ledger_for(hours(0, 1))
+  ledger.buy_on_card("web", hours(0, 1), 92_000_000, "steep")
+  before = ledger.statement()
+
+  expect ledger.buy_on_card(
+    "ads",
+    hours(0, 1),
+    each(300_000, 93_000_000),
+    "steep",
+  ) fails Problem.too_large
+  expect ledger.buy("ads", hours(0, 1), 30_000_000, :spend(0)) fails :too_large
+  expect ledger.statement() == before
+  ledger.buy_on_card("ads", hours(0, 1), 200_000, "steep")
+}
+
 // Amounts from the least to the most that can be written, where rounding and overflow do harm.
 table Extreme | amount: Positive {
   least       | 0.000000001
@@ -208,19 +270,25 @@ type Step =
   | run(is_web: Bool, is_large: Bool, quantity: Extreme)
   | reserve(is_web: Bool, is_large: Bool, fee: Extreme)
   | spend(is_web: Bool, fee: Extreme, discount: Percent)
+  | on_card(is_web: Bool, fee: Extreme, is_steepest: Bool)
 
 test "extreme amounts are refused as they're added, or else billed" (
   large: (Extreme, Extreme),
   small: (Extreme, Extreme),
+  discount: Percent,
   steps: List<Step>,
 ) {
   var prices = PriceList.new()
   prices.add(Price { machine: m5("large"), units: large.0.amount, hourly_price: large.1.amount })
   prices.add(Price { machine: m5("small"), units: small.0.amount, hourly_price: small.1.amount })
 
-  var ledger = Ledger.new(hours(0, 1), prices)
+  var cards = RateCards.new()
+  cards.add(Rate { card: "any", region: "west", family: "m5", discount })
+  cards.add(Rate { card: "steepest", region: "west", family: "m5", discount: 99.999999999 })
+
+  var ledger = Ledger.new(hours(0, 1), prices, cards)
   for at, step in steps {
-    ledger.take_step("{at}", step) catch :too_large {}
+    ledger.take_step("{at}", step) catch Problem.too_large {}
   }
 
   statement = ledger.statement()
@@ -235,6 +303,15 @@ fn Ledger.take_step(edit self, id: Str, step: Step) {
     :reserve(is_web, is_large, fee) =>
       (is_web, fee, Benefit.reservation(m5(size_name(is_large)), 1))
     :spend(is_web, fee, discount) => (is_web, fee, Benefit.spend(discount))
+    :on_card(is_web, fee, is_steepest) => {
+      return @add_card_commitment(CardCommitment {
+        id,
+        team: team_name(is_web),
+        term: hours(0, 1),
+        hourly_fee: fee.amount,
+        card: if is_steepest { "steepest" } else { "any" },
+      })
+    }
   }
 
   team = team_name(is_web)

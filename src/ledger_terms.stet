@@ -34,9 +34,12 @@ spec fn team_fees(holdings: [Holding], team: Int) -> Int {
 
 // True if this is `before`, with perhaps more teams.
 spec fn Ledger.follows(self, before: Ledger) -> Bool {
-  @period == before.period and identical(@prices, before.prices) and every team: Text {
-    before.teams.find(team) is none or @teams.find(team) == before.teams.find(team)
-  }
+  @period == before.period
+    and identical(@prices, before.prices)
+    and identical(@cards, before.cards)
+    and every team: Text {
+      before.teams.find(team) is none or @teams.find(team) == before.teams.find(team)
+    }
 }
 
 // True if the holding has the commitment's own team, term, fee and benefit.
@@ -45,6 +48,16 @@ spec fn Ledger.holds(self, holding: Holding, commitment: Commitment) -> Bool {
     and holding.term == commitment.term
     and holding.hourly_fee == commitment.hourly_fee.units
     and is_benefit_of(commitment, @prices, holding.reach, holding.capacity)
+}
+
+// The same for a commitment with a card, which has its fee to give in each hour.
+spec fn Ledger.holds_on_card(self, holding: Holding, commitment: CardCommitment) -> Bool {
+  @teams.find(commitment.team) == holding.team
+    and holding.term == commitment.term
+    and holding.hourly_fee == commitment.hourly_fee.units
+    and holding.capacity == commitment.hourly_fee.units
+    and holding.reach is :card(number)
+    and @cards.find(commitment.card) == number
 }
 
 // A reservation covers `count` machines' units in their family. A spend commitment covers any
