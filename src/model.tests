@@ -3,7 +3,11 @@
 import random
 import ./accounts { Account }
 import ./calendar { Hour, Period }
-import ./inputs { Amount, Benefit, Commitment, Machine, Number, Percent, Positive, Price, Usage }
+import ./cards { RateCards }
+import ./inputs {
+  Amount, Benefit, CardCommitment, Commitment, Machine, Number, Percent, Positive, Price, Rate,
+  Usage,
+}
 import ./ledger { Ledger }
 import ./prices { PriceList }
 import ./statements { Statement }
@@ -45,11 +49,24 @@ data Run { hour: HourIndex, team: Team, model: Model, quantity: Quantity }
 // Some reservations cost more than list price, and some cost nothing.
 type Fee = hundreds(Few) | odd(Digits) | free
 type Discount = tens(Tenths) | odd(Digits)
-type Cover = reserve(Model, Few) | spend(Discount)
+type Cover = reserve(Model, Few) | spend(Discount) | card(CardName)
 data Deal { team: Team, term: Term, fee: Fee, cover: Cover }
 
+// These aren't in alphabetical order.
+type CardName = one | two | three
+
+// A card's discounts stop at 99%, where a billionth of a dollar of fee still covers far less than
+// `is_near` allows. ledger.tests tries deeper ones.
+type Hundredths = Int where 0 <= it <= 9900
+type CardDiscount = tens(Tenths) | odd(Hundredths)
+
+// A discount or none for each of `families`. It also has one or two rows that have no price.
+data Card { discounts: [CardDiscount?; 3], is_padded: Bool }
+
+const families = [Model.small, Model.eastern, Model.compute]
+
 // All that an analyst supplies. Some of the deals and runs may be outside the period.
-data Month { prices: Prices, period: Span, deals: List<Deal>, runs: List<Run> }
+data Month { prices: Prices, period: Span, cards: [Card; 3], deals: List<Deal>, runs: List<Run> }
 
 fn Model.machine(self) -> Machine { Machine { region: @region, family: @family, size: @size } }
 
@@ -87,6 +104,38 @@ fn Discount.percent(self) -> Percent {
   }
 }
 
+fn Card.unpriced(self) -> List<Text> {
+  if @is_padded { ["r6", "r7"] } else { ["r6"] }
+}
+
+fn Card.rows(self) -> Int {
+  @discounts.count(discount => discount is not none) + @unpriced().size
+}
+
+fn Card.discount(self, model: Model) -> Percent? {
+  match try @discounts[try families.find_where(family => is_like(family, model))] {
+    :tens(count) => Number(10 * count)
+    :odd(hundredths) => Number.units(10_000_000 * hundredths)
+  }
+}
+
+fn Month.rates(self) -> List<Rate> {
+  var rates = List<Rate>()
+  for name in CardName.all {
+    card = @cards[Int(name)]
+    for family in card.unpriced() {
+      rates.push(Rate { card: name.name, region: "north", family, discount: 45 })
+    }
+
+    for model in families {
+      discount = card.discount(model) else continue
+      rates.push(Rate { card: name.name, region: model.region, family: model.family, discount })
+    }
+  }
+
+  rates
+}
+
 fn hour_at(index: Int) -> Hour { Hour { number: december + index } }
 
 fn hours(first: Int, last: Int) -> Period {
@@ -101,19 +150,24 @@ fn Month.ledger(self, is_reversed: Bool = false) -> Ledger {
     prices.add(Price { machine: model.machine(), units: model.units, hourly_price })
   }
 
-  var ledger = Ledger.new(hours(@period.first, @period.last), prices)
+  var cards = RateCards.new()
+  for rate in ordered(@rates(), is_reversed) { cards.add(rate) }
+
+  var ledger = Ledger.new(hours(@period.first, @period.last), prices, cards)
   for at in ordered(List.filled_by(@deals.size, at => at), is_reversed) {
     deal = @deals[at]
-    ledger.add_commitment(Commitment {
-      id: "{at}",
-      team: deal.team.name,
-      term: hours(deal.term.first(), deal.term.last()),
-      hourly_fee: deal.fee.dollars(),
-      benefit: match deal.cover {
-        :reserve(model, count) => Benefit.reservation(model.machine(), count)
-        :spend(discount) => Benefit.spend(discount.percent())
-      },
-    })
+    (id, team, hourly_fee) = ("{at}", deal.team.name, deal.fee.dollars())
+    term = hours(deal.term.first(), deal.term.last())
+    benefit = match deal.cover {
+      :reserve(model, count) => Benefit.reservation(model.machine(), count)
+      :spend(discount) => Benefit.spend(discount.percent())
+      :card(card) => {
+        ledger.add_card_commitment(CardCommitment { id, team, term, hourly_fee, card: card.name })
+        continue
+      }
+    }
+
+    ledger.add_commitment(Commitment { id, team, term, hourly_fee, benefit })
   }
 
   for run in ordered(@runs, is_reversed) {
@@ -147,6 +201,7 @@ data Costs {
 // One hour of the model. The two `left` lists hold the fraction of each deal and run that remains.
 data World {
   prices: Prices,
+  cards: [Card; 3],
   deals: List<Deal>,
   runs: List<Run>,
   deal_left: List<F64>,
@@ -165,6 +220,7 @@ fn Deal.capacity(self) -> F64 {
   match @cover {
     :reserve(model, count) => F64(model.units) * F64(count)
     :spend(discount) => @hourly_fee() / (1 - F64(discount.percent()) / 100)
+    :card(_) => panic("a card has no one capacity")
   }
 }
 
@@ -176,13 +232,14 @@ fn total(count: Size, value: fn(Size) -> F64) -> F64 {
   sum
 }
 
-// The reservations like `model`, or the spend commitments if it's none, of `team` or of everyone.
+// The reservations like `model`, or the flat commitments if it's none, of `team` or of everyone.
 data Group { team: Team?, model: Model? }
 
 fn Group.has_deal(self, deal: Deal) -> Bool {
   (@team is none or @team == deal.team) and match deal.cover {
     :reserve(reserved, _) => @model is some(model) and is_like(model, reserved)
     :spend(_) => @model is none
+    :card(_) => false
   }
 }
 
@@ -229,6 +286,7 @@ fn World.share(edit self, group: Group, offered: [F64]) {
     list_rate = @list_rate(run, group)
     var paid = 0.0
     for d, deal in copy @deals {
+      if not group.has_deal(deal) { continue }
       payment = min(deal.hourly_fee(), deal.capacity() * list_rate) * taken[d] * part
       @costs[Int(deal.team)].wasted -= payment
       paid += payment
@@ -249,6 +307,60 @@ fn World.share(edit self, group: Group, offered: [F64]) {
 
 fn World.share_all(edit self, group: Group) { @share(group, copy @run_left) }
 
+// Spends the fees of `team`'s deals with cards on its runs, or everyone's on all of them.
+fn World.spend_cards(edit self, team: Team?) {
+  var turns = List<(CardName, Percent)>()
+  for name in CardName.all {
+    for model in families {
+      if @cards[Int(name)].discount(model) is some(discount) {
+        _ = turns.push_unique((name, discount))
+      }
+    }
+  }
+
+  turns.sort_by(((name, discount)) => (@cards[Int(name)].rows(), -F64(discount), name.name))
+  for (name, discount) in turns { @spend_card(team, name, discount) }
+}
+
+// Spends the fees on one card, on the runs that have this discount there.
+fn World.spend_card(edit self, team: Team?, name: CardName, discount: Percent) {
+  unspent = List.filled_by(@deals.size, d => {
+    deal = @deals[d]
+    is_in = (team is none or team == deal.team) and deal.cover == :card(name)
+    if is_in { deal.hourly_fee() * @deal_left[d] } else { 0.0 }
+  })
+
+  uncovered = List.filled_by(@runs.size, r => {
+    run = @runs[r]
+    is_in = (team is none or team == run.team) and @cards[Int(name)].discount(run.model) == discount
+    if is_in { run.list_cost(@prices) * @run_left[r] } else { 0.0 }
+  })
+
+  rate = 1 - F64(discount) / 100
+  drawn = min(unspent.sum(), uncovered.sum() * rate)
+  if drawn <= 0 { return }
+
+  for r, run in copy @runs {
+    paid = drawn * uncovered[r] / uncovered.sum()
+    @run_left[r] -= paid / rate / run.list_cost(@prices)
+    edit costs = @costs[Int(run.team)]
+    costs.on_demand -= paid / rate
+    if team is none {
+      costs.borrowed += paid
+      costs.borrowed_savings += paid / rate - paid
+    } else {
+      costs.own += paid
+    }
+  }
+
+  for d, deal in copy @deals {
+    if unspent[d] == 0 { continue }
+    given = drawn * unspent[d] / unspent.sum()
+    @deal_left[d] -= given / deal.hourly_fee()
+    @costs[Int(deal.team)].wasted -= given
+  }
+}
+
 fn Month.expected(self) -> List<Costs> {
   var costs = List.filled(Team.all.size, Costs {})
   for hour in @period.first..=@period.last {
@@ -262,12 +374,13 @@ fn Month.expected(self) -> List<Costs> {
 
     deal_left = List.filled(deals.size, 1.0)
     run_left = List.filled(runs.size, 1.0)
-    var world = World { prices: @prices, deals, runs, deal_left, run_left, costs }
+    var world = World { prices: @prices, cards: @cards, deals, runs, deal_left, run_left, costs }
 
-    families = [Model.small, Model.eastern, Model.compute]
     for team in Team.all {
       for model in families { world.share_all(Group { team, model }) }
     }
+
+    for team in Team.all { world.spend_cards(team) }
 
     var trial = copy world
     for model in families { trial.share_all(Group { team: none, model }) }
@@ -277,6 +390,7 @@ fn Month.expected(self) -> List<Costs> {
     }
 
     for model in families { world.share_all(Group { team: none, model }) }
+    world.spend_cards(none)
     world.share_all(Group { team: none, model: none })
     costs = world.costs
   }
@@ -353,7 +467,29 @@ fn busy_month(seed: u64) -> Month {
     quantity: :metered(rng.below(300)),
   })
 
-  Month { prices, period: Span { first: rng.below(3) - 1, last: 1 + rng.below(3) }, deals, runs }
+  period = Span { first: rng.below(3) - 1, last: 1 + rng.below(3) }
+  cards = [busy_card(edit rng), busy_card(edit rng), busy_card(edit rng)]
+
+  // Half of the months have no deal with a card.
+  on_cards = List.filled_by(6 * rng.below(2), at => {
+    Deal { ..deals[at], team: Team.all[rng.below(3)], cover: :card(CardName.all[rng.below(3)]) }
+  })
+
+  Month { prices, period, cards, deals: deals + on_cards, runs }
+}
+
+// Its discounts often tie with each other, and with another card's.
+fn busy_card(edit rng: random.Rng) -> Card {
+  var discounts: [CardDiscount?; 3] = [none, none, none]
+  for edit discount in discounts {
+    discount = match rng.below(4) {
+      0 => none
+      1 => CardDiscount.odd(rng.below(9901))
+      else => CardDiscount.tens(2 + rng.below(2))
+    }
+  }
+
+  Card { discounts, is_padded: rng.below(2) == 0 }
 }
 
 test "the order of the input doesn't move a cent" (month: Month, seed: u64) {
