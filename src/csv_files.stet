@@ -8,8 +8,13 @@ pub BadLine is Shown {
   fn text(self) -> Text { "{@file}:{@line}: {@message}" }
 }
 
-// Calls `handle` with each row. If that fails, the failure is reported at the row's line.
-pub fn for_each_row<Row: csv.Csv + Owned, E: Shown>(path: Path, handle: fn(Row) fails E) {
+// Calls `handle` with each row. If that fails, the failure is reported at the row's line. The file
+// may lack the columns in `optional`.
+pub fn for_each_row<Row: csv.Csv + Owned, E: Shown>(
+  path: Path,
+  handle: fn(Row) fails E,
+  optional: [Str] = [],
+) {
   var reader = csv.named_line_reader_with(csv.Options {
     leniency: csv.Leniency { trim_around_quotes: true },
     // Columns that are ignored may share a name. The others are checked below.
@@ -21,7 +26,8 @@ pub fn for_each_row<Row: csv.Csv + Owned, E: Shown>(path: Path, handle: fn(Row) 
       :need_input => {}
       :invalid(kind) => fail bad_line(path, reader.error_line(), "{kind.message()}")
       :row => {
-        row = reader.decode<Row>(csv.RecordOptions { trim_cells: true }) catch e {
+        options = csv.RecordOptions { allow_missing: optional, trim_cells: true }
+        row = reader.decode<Row>(options) catch e {
           hint = if e.hint.is_empty() { "" } else { " ({e.hint})" }
           fail bad_line(path, reader.line, "{e.column}: {e.message}{hint}")
         }
@@ -37,7 +43,7 @@ pub fn for_each_row<Row: csv.Csv + Owned, E: Shown>(path: Path, handle: fn(Row) 
   // of two quantities would be billed.
   for column in csv.column_names<Row>() {
     count = reader.names.count(name => name.trim() == column)
-    if count == 0 {
+    if count == 0 and not optional.has(column) {
       fail bad_line(path, 1, "the header has no column called {column}")
     }
 

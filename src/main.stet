@@ -1,19 +1,21 @@
-// The command: reads three CSV files into a Ledger, and prints its statement.
+// The command: reads CSV files into a Ledger, and prints its statement.
 import cli
 import io
 import system
 import ./calendar { Hour, Period }
+import ./cards { RateCards }
 import ./csv_files { for_each_row }
 import ./ledger { Ledger }
 import ./prices { PriceList }
 import ./report
-import ./rows { CommitmentRow, PriceRow, UsageRow }
+import ./rows { CommitmentRow, PriceRow, RateRow, UsageRow }
 
 // Applies a company's prepaid commitments to its teams' hourly usage, and prints each team's cost.
 data Options {
   prices: cli.File,       // CSV of list prices
   commitments: cli.File,  // CSV of commitments
   usage: cli.File,        // CSV of hourly usage
+  rates: cli.File?,       // CSV of rate cards, for the commitments that name one
   from: Hour,             // the first hour to bill, such as 2026-12-01T00:00:00Z
   to: Hour,               // the hour after the last one to bill
   csv: Bool,              // print CSV instead of a table
@@ -25,11 +27,23 @@ fn read_ledger(options: Options) -> Ledger {
   var prices = PriceList.new()
   for_each_row(options.prices.path(), (row: PriceRow) => prices.add(row.price()))
 
+  var cards = RateCards.new()
+  if options.rates is some(file) {
+    for_each_row(file.path(), (row: RateRow) => cards.add(row.rate()))
+  }
+
   period = Period { start: options.from, end: options.to }
-  var ledger = Ledger.new(period, prices), left_out = 0
-  for_each_row(options.commitments.path(), (row: CommitmentRow) => {
-    ledger.add_commitment(row.commitment())
-  })
+  var ledger = Ledger.new(period, prices, cards), left_out = 0
+  for_each_row(
+    options.commitments.path(),
+    (row: CommitmentRow) => {
+      match row.purchase() {
+        :plain(commitment) => ledger.add_commitment(commitment)
+        :on_card(commitment) => ledger.add_card_commitment(commitment)
+      }
+    },
+    optional: ["rate_card"],
+  )
 
   for_each_row(options.usage.path(), (row: UsageRow) => {
     if period.has(row.hour) { ledger.add_usage(row.usage()) } else { left_out += 1 }

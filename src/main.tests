@@ -4,6 +4,8 @@ import server/scenarios { CommandResult, run_command, write_file }
 const prices_csv: [u8] = embed "../example/prices.csv"
 const commitments_csv: [u8] = embed "../example/commitments.csv"
 const usage_csv: [u8] = embed "../example/usage.csv"
+const rates_csv: [u8] = embed "../example/card/rates.csv"
+const card_commitments_csv: [u8] = embed "../example/card/commitments.csv"
 
 const files = "--prices prices --commitments commitments --usage usage"
 const usage_header = "hour,team,region,family,size,quantity\n"
@@ -164,5 +166,85 @@ test "a damaged file is billed or refused" (file: u8, position: u16, new_byte: u
     write_file(name, damaged)
     result = bill()
     expect result.exit_code == if result.stdout.is_empty() { 1 } else { 0 }
+  })
+}
+
+// Runs a test on a machine that has the files of the example with a card.
+fn with_card_example(scene: fn()) {
+  with_example(() => {
+    write_file("commitments", card_commitments_csv)
+    write_file("rates", rates_csv)
+    scene()
+  })
+}
+
+fn bill_with_rates() -> CommandResult { bill(options: "--rates rates") }
+
+// The first hour: web draws 3 of the fee of 5, and ads's m5 takes the rest ahead of data's c5. The
+// second: web draws 1, and the other 4 cover 5 of data's c5.
+test "the example with a card" with scenarios {
+  expected = """
+    team         list_cost  on_demand   own  borrowed  wasted   cost  borrowed_savings
+    ads               4.00       0.00  0.00      2.00    0.00   2.00              2.00
+    data             10.00       5.00  0.00      4.00    0.00   9.00              1.00
+    web               8.00       0.00  4.00      0.00    0.00   4.00              0.00
+    (all teams)      22.00       5.00  4.00      6.00    0.00  15.00              3.00
+
+    """
+  with_card_example(() => {
+    expect bill_with_rates() == CommandResult { stdout: expected }
+  })
+}
+
+test "cards that no commitment names change nothing" with scenarios {
+  with_example(() => {
+    write_file("rates", rates_csv)
+    expect bill_with_rates() == bill()
+  })
+}
+
+test "a column that only looks like rate_card is still ignored" with scenarios {
+  column = each("Rate_Card", "rate card", "rate_cards")
+  with_example(() => {
+    expected = bill()
+    lines = commitments_csv.utf8_lossy().lines()
+    write_file("commitments", "{lines[0]},{column}\n{lines[1]},x\n{lines[2]},x\n")
+    expect bill() == expected
+  })
+}
+
+test "rate_card may be missing from the commitments, but not repeated" with scenarios {
+  with_card_example(() => {
+    lines = card_commitments_csv.utf8_lossy().lines()
+    write_file("commitments", "{lines[0]},rate_card\n{lines[1]},x\n")
+    expect bill_with_rates()
+      == refused("commitments:1: the header has more than one column called rate_card")
+    write_file("rates", "region,family,discount_percent\n")
+    expect bill_with_rates() == refused("rates:1: the header has no column called rate_card")
+  })
+}
+
+table BadRate | row: Str                | message: Str {
+  repeated    | "three-year,west,m5,50" | "three-year already has a rate for m5 in west"
+  free        | "other,west,m5,100"     | "discount_percent: must be at least 0 and less than 100"
+  negative    | "other,west,m5,-1"      | "discount_percent: must be at least 0 and less than 100"
+  no_name     | " ,west,m5,50"          | "rate_card: can't be blank"
+}
+
+test "a bad rate is named, and nothing is billed" with scenarios {
+  bad = each(BadRate.all)
+  with_card_example(() => {
+    write_file("rates", concat([rates_csv, bad.row]))
+    expect bill_with_rates() == refused("rates:4: {bad.message}")
+  })
+}
+
+test "a commitment with a card needs --rates, unless it isn't in force" with scenarios {
+  with_card_example(() => {
+    expect bill() == refused("commitments:2: there's no rate card called three-year")
+    expect bill(options: "--rates x") == refused("\"x\": no such file or folder", exit_code: 2)
+    write_file("commitments", card_commitments_csv.replace("2029-01-01", "2026-12-01"))
+    expect bill().stdout.lines().last()
+      == "(all teams)      22.00      22.00  0.00      0.00    0.00  22.00              0.00"
   })
 }
