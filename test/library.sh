@@ -17,3 +17,51 @@ diff - out <<'EXPECTED'
 ads owes 1.60, and saved 0.40 by borrowing
 web owes 0.60, and saved 0.00 by borrowing
 EXPECTED
+
+# Cards work from there too, and a program that knows only the older cases still compiles.
+cat > src/main.stet <<'STET'
+import acme/discounts {
+  Benefit, CardCommitment, CardProblem, Hour, Ledger, Machine, Period, Price, PriceList, Problem,
+  Rate, RateCards, Usage,
+}
+
+fn kind(benefit: Benefit) -> Str {
+  match benefit {
+    :reservation(_, _) => "reservation"
+    :spend(_) => "spend"
+  }
+}
+
+fn is_repeat(problem: Problem) -> Bool {
+  match problem {
+    :repeated_price(_) | :repeated_commitment(_) => true
+    :no_price(_) | :outside_period | :too_large => false
+  }
+}
+
+fn main() {
+  Console.print("{kind(:spend(25))} {is_repeat(:too_large)}")
+
+  term = Period { start: Hour { number: 0 }, end: Hour { number: 1 } }
+  large = Machine { region: "west", family: "m5", size: "large" }
+  var prices = PriceList.new(), cards = RateCards.new()
+  prices.add(Price { machine: large, units: 4, hourly_price: 1 })
+  cards.add(Rate { card: "wide", region: "west", family: "m5", discount: 20 })
+
+  var ledger = Ledger.new(term, prices, cards)
+  for card in ["wide", "other"] {
+    commitment = CardCommitment { id: card, team: "web", term, hourly_fee: 3, card }
+    ledger.add_card_commitment(commitment) catch CardProblem(e) { Console.print("{e}") }
+  }
+
+  ledger.add_usage(Usage { hour: term.start, team: "web", machine: large, quantity: 5 })
+  Console.print("{ledger.statement().bill}")
+}
+STET
+stet run src/main.stet > out
+
+diff - out <<'EXPECTED'
+spend false
+there's no rate card called other
+4.25
+EXPECTED
