@@ -60,6 +60,12 @@ internal fn RateCards.deepest_discount(self, number: Size) -> Percent {
 
 // Returns every card, at its number. Rows with no price get no discount, since no usage has them.
 internal fn RateCards.by_number(self, prices: PriceList) -> List<Card> {
+  claim result.size == @rows.size and every number, card in result {
+    card.rows == @rows[number].size
+      and card.rank == @names.ranks()[number]
+      and are_by_rank(card.discounts, @rows[number], prices, prices.family_ranks())
+  }
+
   (ranks, family_ranks) = (@names.ranks(), prices.family_ranks())
   List.filled_by(@rows.size, number => Card {
     rows: @rows[number].size,
@@ -68,13 +74,39 @@ internal fn RateCards.by_number(self, prices: PriceList) -> List<Card> {
   })
 }
 
+// True if each family that has a price has just the discount in its own row, or none.
+spec fn are_by_rank(
+  discounts: Map<Size, Percent>,
+  rows: Map<(Text, Text), Percent>,
+  prices: PriceList,
+  family_ranks: [Size],
+) -> Bool {
+  every family: (Text, Text) {
+    if prices.find_family(family) is some(number) and number < family_ranks.size {
+      discounts.get(family_ranks[number]) == rows.get(family)
+    }
+  }
+}
+
 fn by_rank(
   rows: Map<(Text, Text), Percent>,
   prices: PriceList,
   family_ranks: [Size],
 ) -> Map<Size, Percent> {
+  proved require every j in 0..family_ranks.size {
+    every i in 0..j { family_ranks[i] != family_ranks[j] }
+  }
+
+  claim are_by_rank(result, rows, prices, family_ranks)
+
   var discounts = Map<Size, Percent>()
   for family, discount in rows {
+    invariant every other: (Text, Text) {
+      if prices.find_family(other) is some(number) and number < family_ranks.size {
+        discounts.get(family_ranks[number]) == if _rest.has(other) { none } else { rows.get(other) }
+      }
+    }
+
     if prices.find_family(family) is some(number) { discounts[family_ranks[number]] = discount }
   }
 

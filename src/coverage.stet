@@ -258,7 +258,7 @@ pub fn Demand.draw(edit self, source: Source, card: Size, discount: Percent, pay
         + if route == card_route(@team, card, source) { payment } else { 0 }
   }
 
-  claim @follows(old self, none, source)
+  claim @follows(old self, none, source) and @price_at(discount) <= (old self).price_at(discount)
   claim every draw in @draws(source) {
     (old self).draws(source).has(draw)
       or (payment > 0 and draw.card == card and draw.discount == discount)
@@ -271,11 +271,11 @@ pub fn Demand.draw(edit self, source: Source, card: Size, discount: Percent, pay
     payment.mul_div(full_price, full_price - discount.units, :floor) else panic("a part fits")
   }
 
+  spec draws = @draws(source) + [Draw { card, discount, list_cost, paid: payment }]
   edit covered = if source is :own { @own } else { @borrowed }
   covered.list_cost += list_cost
   covered.paid += payment
 
-  spec draws = @draws(source) + [Draw { card, discount, list_cost, paid: payment }]
   match source {
     :own => @own_taken = proof_only(Taken { ..@own_taken, draws })
     :borrowed => @borrowed_taken = proof_only(Taken { ..@borrowed_taken, draws })

@@ -6,7 +6,7 @@ import ./accounts {
   Account, Column, costs_add_up, fees_carried, post, posting, undiscounted, usage_total,
 }
 import ./calendar { Hour, Period }
-import ./cards { RateCards }
+import ./cards { Card, RateCards }
 import ./cents { is_nearest, nanos_per_cent }
 import ./coverage { Demand, Reach, Supply }
 import ./inputs { Amount, CardCommitment, CardProblem, Commitment, Number, Percent, Problem, Usage }
@@ -331,7 +331,9 @@ internal fn Ledger.books(self) -> Books {
     invariant is_posted(accounts, opening, markets)
     invariant markets.size + _rest.size() == @hours.size
     invariant identical(_rest.entry_list(), @hours.entry_list()[markets.size..])
-    invariant every at, done in markets { settles(done, @hours.entry_list()[at], @holdings, ranks) }
+    invariant every at, done in markets {
+      settles(done, @hours.entry_list()[at], @holdings, ranks, cards)
+    }
 
     var market = Market {
       supplies: supplies(holdings, hour, ranks),
@@ -346,14 +348,14 @@ internal fn Ledger.books(self) -> Books {
     spec entry = @hours.entry_list()[markets.size]
     prove entry.key == hour and identical(entry.value, usage)
     proof same_offers(holdings, @holdings, hour, ranks)
-    prove settles(market, entry, @holdings, ranks)
+    prove settles(market, entry, @holdings, ranks, cards)
     spec markets += [market]
   }
 
   prove every rank, team in @teams.sorted_names() {
     @explains(accounts[rank], team, rank, markets)
   } by {
-    explained(self, holdings, ranks, markets, opening[rank], accounts[rank], team, rank)
+    explained(self, holdings, ranks, cards, markets, opening[rank], accounts[rank], team, rank)
   }
 
   Books { accounts, markets: proof_only(markets) }

@@ -86,7 +86,7 @@ spec fn is_benefit_of(
 // True if there's one market for each hour that has usage, and it settles that hour.
 spec fn Ledger.is_settled_by(self, markets: [Market]) -> Bool {
   markets.size == @hours.size and every at, market in markets {
-    settles(market, @hours.entry_list()[at], @holdings, @ranks())
+    settles(market, @hours.entry_list()[at], @holdings, @ranks(), @cards.by_number(@prices))
   }
 }
 
@@ -96,10 +96,11 @@ spec fn settles(
   hour: MapEntry<Hour, HourOfUsage>,
   holdings: [Holding],
   ranks: Ranks,
+  cards: [Card],
 ) -> Bool {
   is_permutation(usage_lines(market.demands), lines_in(hour.value, ranks))
     and is_permutation(offers(market.supplies), offers_in(holdings, hour.key, ranks))
-    and keeps_every_rule(market)
+    and keeps_every_rule(market, cards)
 }
 
 spec fn lines_in(usage: HourOfUsage, ranks: Ranks) -> [UsageLine] {

@@ -1,18 +1,18 @@
 // Decides which commitments meet which usage in an hour, and in what order.
+part proofs/rounds
+
 import ./card_rounds { run_card_round }
 import ./cards { Card }
 import ./coverage { Demand, Kind, Source, Supply }
 import ./pools { Market, Pool }
-import ./rules {
-  is_eligible, is_untouched, keeps_every_rule, offers, untouched_is_balanced, usage_lines,
-}
+import ./rules { is_untouched, keeps_every_rule, offers, untouched_is_balanced, usage_lines }
 import ./shares { Nanos, split }
 
 // Applies the hour's commitments. Each team uses its own before any are lent, and within each of
 // those two stages the narrowest go first.
 pub fn apply(edit market: Market, cards: [Card]) {
   proved require is_untouched(market)
-  claim keeps_every_rule(market)
+  claim keeps_every_rule(market, cards)
 
   // No capacity is added to the hour's, no usage is dropped, and neither changes hands.
   claim offers(market.supplies) == offers((old market).supplies)
@@ -20,22 +20,39 @@ pub fn apply(edit market: Market, cards: [Card]) {
 
   proof untouched_is_balanced(market)
   run_round(edit market, :reservation, :own)
+  spec own_reserved = market
+  prove has_taken_nothing_wider(market, :own) and has_taken_nothing_wider(market, :borrowed)
   run_card_round(edit market, cards, :own)
+  spec own_carded = market
+  prove has_taken_nothing_wider(market, :borrowed)
   spend_beyond_reservations(edit market)
   run_round(edit market, :spend, :own)
-  run_round(edit market, :reservation, :borrowed)
-  run_card_round(edit market, cards, :borrowed)
-  run_round(edit market, :spend, :borrowed)
+  spec own_spent = market
+  prove market.follows(own_carded, :spend, :own)
+  proof stage_keeps_order(own_reserved, own_carded, market, cards, :own)
+  proof stage_leaves_nothing(own_reserved, own_carded, market, cards, :own)
+  prove rules.own_comes_first(market, cards)
 
+  run_round(edit market, :reservation, :borrowed)
+  spec lent_reserved = market
+  prove has_taken_nothing_wider(market, :borrowed)
+  run_card_round(edit market, cards, :borrowed)
+  spec lent_carded = market
+  run_round(edit market, :spend, :borrowed)
+  proof stage_keeps_order(lent_reserved, lent_carded, market, cards, :borrowed)
+  proof stage_leaves_nothing(lent_reserved, lent_carded, market, cards, :borrowed)
+
+  prove is_later(lent_reserved, own_spent, :own)
+  prove is_later(lent_carded, own_spent, :own)
+  proof order_lasts(market, own_spent, cards, :own)
   prove rules.stays_on_route(market)
-  prove rules.own_comes_first(market)
-  prove rules.narrowest_comes_first(market)
-  prove rules.nothing_idles(market)
+  prove rules.own_comes_first(market, cards)
+  prove rules.nothing_idles(market, cards)
 }
 
 spec fn meet(supply: Supply, demand: Demand, kind: Kind, source: Source) -> Bool {
   supply.kind() == kind
-    and is_eligible(demand, supply)
+    and (kind is :spend or supply.family() == demand.family)
     and (source is :borrowed or supply.team == demand.team)
 }
 

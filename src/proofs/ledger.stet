@@ -90,6 +90,7 @@ proof fn explained(
   ledger: Ledger,
   holdings: [Holding],
   ranks: Ranks,
+  cards: [Card],
   markets: [Market],
   opening: Account,
   account: Account,
@@ -102,7 +103,7 @@ proof fn explained(
   require is_permutation(holdings, ledger.holdings)
   require markets.size == ledger.hours.size
   require every at, market in markets {
-    settles(market, ledger.hours.entry_list()[at], ledger.holdings, ranks)
+    settles(market, ledger.hours.entry_list()[at], ledger.holdings, ranks, cards)
   }
 
   require is_opening(opening, ranked_fees(holdings, ranks, rank)),
