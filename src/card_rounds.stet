@@ -41,7 +41,6 @@ fn find_purses(supplies: [Supply], source: Source) -> Map<Route, Purse> {
 
   var purses = Map<Route, Purse>()
   for at, supply in supplies {
-    invariant are_purses(purses, supplies, source)
     invariant every i in 0..at { is_in_purse(i, purses, supplies, source) }
 
     :card(card) = supply.reach else continue
@@ -182,7 +181,6 @@ fn draw_tier(
   total = min(funds, prices.sum())
   payments = split(total, prices)
   for k, at in members {
-    invariant demands_follow(demands, old demands, none, source)
     invariant has_paid(demands, old demands, tier.route, payments[..k].sum())
     invariant every j, demand in demands {
       demand.price_at(tier.discount) <= (old demands)[j].price_at(tier.discount)

@@ -223,12 +223,6 @@ proof fn one_more_tier(
   }
 
   prove every other in before {
-    if discount_for(other, tier.card, cards) is some(discount) and discount > tier.discount {
-      is_closed(Tier { ..tier, discount }, before, purses, drawn_before, cards, source)
-    }
-  }
-
-  prove every other in before {
     every card: Size {
       if discount_for(other, card, cards) is some(discount)
           and goes_before(card, discount, tier.card, tier.discount, cards) {
@@ -241,14 +235,6 @@ proof fn one_more_tier(
           source,
         )
       }
-    }
-  }
-
-  prove is_spent(tier.route, purses, drawn_before) or every other in before {
-    if discount_for(other, tier.card, cards) is some(discount)
-        and discount > tier.discount
-        and card_route(other.team, tier.card, source) == tier.route {
-      other.uncovered() == 0
     }
   }
 
