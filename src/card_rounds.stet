@@ -1,6 +1,6 @@
 // Spends the fees of the commitments that have cards. Those on one card give in proportion, so they
 // pay into one purse, and are charged once at the end, however many discounts the card has.
-part card_terms
+part card_terms, proofs/card_rounds
 
 import ./cards { Card }
 import ./coverage { Demand, Route, Source, Supply, card_route }
