@@ -23,6 +23,26 @@ standard error. The exit code is 1 for a bad row, which is named by file and lin
 option or an unreadable file, and 3 if the output couldn't be written. A closed pipe ends it
 quietly, with 141.
 
+A spend commitment may have a rate card, with a discount for each family and region that it covers.
+In example/card/, web pays 5.00 an hour on this one:
+
+    rate_card,region,family,discount_percent
+    three-year,west,m5,50
+    three-year,east,c5,20
+
+    tmp/main --prices example/prices.csv --commitments example/card/commitments.csv \
+      --rates example/card/rates.csv --usage example/usage.csv \
+      --from 2026-12-01T00:00:00Z --to 2026-12-01T02:00:00Z
+
+    team         list_cost  on_demand   own  borrowed  wasted   cost  borrowed_savings
+    ads               4.00       0.00  0.00      2.00    0.00   2.00              2.00
+    data             10.00       5.00  0.00      4.00    0.00   9.00              1.00
+    web               8.00       0.00  4.00      0.00    0.00   4.00              0.00
+    (all teams)      22.00       5.00  4.00      6.00    0.00  15.00              3.00
+
+In the first hour web draws 3.00, and the rest goes to ads's m5, whose discount is deeper than that
+of data's c5. In the second web draws 1.00, and the other 4.00 cover 5.00 of data's c5.
+
 ## The input
 Each file is CSV with a header. Columns may come in any order, and others are ignored.
 
@@ -30,7 +50,8 @@ Each file is CSV with a header. Columns may come in any order, and others are ig
 |-|-|
 | prices | `region`, `family`, `size`, `units`, `hourly_price` |
 | usage | `hour`, `team`, `region`, `family`, `size`, `quantity` |
-| commitments | `id`, `team`, `kind`, `start`, `end`, `hourly_fee`, `region`, `family`, `size`, `count`, `discount_percent` |
+| commitments | `id`, `team`, `kind`, `start`, `end`, `hourly_fee`, `region`, `family`, `size`, `count`, `discount_percent`, and optionally `rate_card` |
+| rates (optional) | `rate_card`, `region`, `family`, `discount_percent` |
 
 - `units` converts between the sizes of a family: a machine of 8 units is worth two of 4.
 - `quantity` is in machine-hours. Rows for the same hour, team and machine add up.
@@ -38,26 +59,44 @@ Each file is CSV with a header. Columns may come in any order, and others are ig
   over those hours.
 - A `reservation` fills in `region`, `family`, `size` and `count`. It covers that many units of the
   family in the region, in any sizes.
-- A `spend` fills in `discount_percent`, and covers any usage. A fee of 3 at 25% off covers 4 at
-  list price.
+- A `spend` fills in either `discount_percent` or `rate_card`. The first kind is *flat*, and covers
+  any usage. A fee of 3 at 25% off covers 4 at list price.
+- One with a card covers only the card's families and regions, in every size. That usage pays list
+  price less its row's discount, out of the hour's fee until that's gone. A fee of 3 covers 6 at 50%
+  off, or 3.75 at 20% off.
+- The rates with one name make a card, which has at most one row for a region and family. A row needs
+  no price. A commitment needs its card only if it's in force during the period.
+- A discount is at least 0 and below 100.
 - Hours are RFC 3339 timestamps, on the hour in UTC. Numbers may have nine decimal places. Input is
   refused if fees and list costs together, or an hour's units, or all commitments' hourly capacity,
-  would pass 9.2 billion.
+  would pass 9.2 billion. A commitment with a card counts at its deepest discount.
 
 ## Who gets each discount
 Each hour is settled by itself, in this order:
 
 1. Each team's reservations cover its own usage.
-2. Each team's spend commitments cover its own usage, starting with what would be left if the spare
+2. Each team's commitments with cards cover its own usage, whatever it might later borrow.
+3. Each team's flat commitments cover its own usage, starting with what would be left if the spare
    reservations were lent now.
-3. Spare reservations are lent.
-4. Spare spend commitments are lent.
+4. Spare reservations are lent.
+5. Spare commitments with cards are lent.
+6. Spare flat commitments are lent.
 
 At each step, teams that want more than there is get it in proportion to their uncovered usage, and
 commitments that have more than is wanted give it in proportion to what they have spare. So all the
 usage that they share takes the same mix of them. It pays each one the fee for the part that it took,
-or that part's list price if that's lower. The rest of each fee is the purchaser's waste. This order
-isn't a search for the lowest bill, and NOTES.md's first two questions show what it can cost.
+or that part's list price if that's lower. The rest of each fee is the purchaser's waste.
+
+In steps 2 and 5, cards with fewer rows go first, counting every row. Among cards with equally many,
+the deepest discount goes first, whichever card it's on, and then the card whose name sorts first.
+What's shared in proportion there is one discount on one card: its usage by uncovered list cost, and
+its commitments by unspent fee.
+
+**A provider who applies every reservation first may invoice less than this bill.** Here a team's own
+spend commitment goes before another team's spare reservation, and the order isn't a search for the
+lowest bill. Say that A has a spend commitment and runs 100 of m5, C has a spare m5 reservation, and B
+runs 100 of c5. Each commitment costs 50 and covers 100. Here the reservation is wasted, B pays list
+price and the bill is 200. With every reservation first, it's 100.
 
 ## The library
 In your own project, run `stet add DIR acme/discounts`, with this folder as DIR and any scope for
@@ -69,14 +108,21 @@ example/library.stet is a whole program:
 
     stet build example/library.stet -o tmp/library && tmp/library
 
+For cards, `add` each `Rate` to a `RateCards`, pass that to `Ledger.new` after the prices, and give
+each `CardCommitment` to `add_card_commitment`. A repeated rate or an unknown card fails with a
+`CardProblem`.
+
 ## What's proved, and what's tested
 The proofs run from the library's inputs to the `Statement` that it returns.
 
-**What goes in** (src/prices.stet, and the `add_` methods in src/ledger.stet)
+**What goes in** (src/prices.stet, src/cards.stet, and the `add_` methods in src/ledger.stet)
 - A usage row that's accepted is counted once, under its own hour, team, family and region. Its list
   cost is its price times its quantity, to the nearest billionth.
 - A commitment that's accepted, and in force for some of the period, is held once, with its own team,
-  term, fee and capacity. Its fee is due for just the hours that its term shares with the period.
+  term, fee, and capacity or card. Its fee is due for just the hours that its term shares with the
+  period.
+- A rate is refused just when its card already has a row for that region and family. The hours use
+  each card's own discounts, and its full count of rows.
 - Input that's refused changes nothing.
 
 **Each hour** (src/rules.stet, and the types in src/coverage.stet)
@@ -86,13 +132,19 @@ The proofs run from the library's inputs to the `Statement` that it returns.
   never costs more than list price, taking a team's sizes of one family and region together.
 - A reservation covers only its own family and region. What counts as a team's `own` is covered only
   by that team's commitments.
+- A commitment with a card discounts only the usage on that card, and no hour draws more than its fee.
+  That usage pays list price less its row's discount, rounded up to a billionth.
+- No fee goes to a smaller discount while usage with a deeper one on that card pays list price, except
+  that the purchaser's usage comes before other teams'.
 - A commitment is lent only if its team's eligible usage is all covered by that team's own
   commitments. Usage borrows only if its team has itself used up every commitment that could cover it.
 - The narrowest goes first. Usage takes from its team's spend commitments only if the team has itself
   used up its reservations for that family and region, and borrows from spend commitments only if
-  everyone's reservations for it are used up.
-- No commitment is left idle while usage that it could cover has no discount. A reservation may still
-  be idle because a spend commitment covered that usage, while other usage has none.
+  everyone's reservations for it are used up. In the same way, the cards that could cover it go before
+  flat commitments, a card with fewer rows before one with more, and of two with equally many, the
+  one with the deeper discount for it.
+- No commitment is left idle while usage that it could cover has no discount. A reservation or a
+  card may still be idle because a wider commitment covered that usage, while other usage has none.
 - What usage pays toward commitments is what they earn, and none earns the fee for its idle capacity.
 
 **The statement** (`Ledger.statement`)
@@ -109,26 +161,30 @@ The proofs run from the library's inputs to the `Statement` that it returns.
 **Only tested**
 - The command: reading the CSV files, leaving out usage that's outside the period, and the printed
   report with its row of totals.
-- That valid input is accepted, that a repeated commitment id is refused, and the reason that's given
-  for a refusal.
-- The amounts within the limits above: the proportions, which usage a spend commitment goes to first,
-  that a reservation's units cover all that they're worth, and the rate that usage pays. Two pieces
-  of this are proved by themselves: what some units are worth (`Demand.wanted` and `worth`), and the
-  lower of a fee and a list price (src/rates.stet). How they're put together is only tested.
+- That valid input is accepted, that a repeated commitment id is refused, what a card counts for in the
+  size limit, and the reason that's given for a refusal.
+- The amounts within the limits above: the proportions, which usage a flat commitment goes to first,
+  that a reservation's units cover all that they're worth, and the rate that usage pays without a
+  card. Two pieces of this are proved by themselves: what some units are worth (`Demand.wanted` and
+  `worth`), and the lower of a fee and a list price (src/rates.stet). How they're put together is only
+  tested.
 - That the fee for one team's reservation never moves another team's waste, and that only its
   purchaser pays for a fee above list price.
-- The order of the teams, which figures get the odd cents, and which way half a billionth goes.
+- The order of the teams' and cards' names, which figures get the odd cents, and which way half a
+  billionth goes.
 - That the order of the input changes nothing, and that sharing leaves no team worse off than it
   would be alone.
 
 The tests compare whole statements with a plain model, both in cents and to a thousandth of a cent
-before rounding. They use round and real prices, free reservations, fractional discounts, and terms
-that outlast the period.
+before rounding. They use round and real prices, free reservations, fractional discounts, cards that
+tie, and terms that outlast the period.
 
 **Checked at run time.** The proofs are about calls that return. Arithmetic and indexes that aren't
 proved to fit are checked as the program runs, and would stop it before it gave a wrong statement.
 That accepted input never trips such a check is only tested, with the least and greatest amounts.
 
-A month of a million usage rows takes under 3 seconds. A year of 12 million takes 25 seconds and 1 GB.
+A month of a million usage rows takes under 3 seconds, also with four cards of 2,000 rows. A year of
+12 million, without cards, takes 25 seconds and 1 GB.
 Each hour looks through all of the period's commitments, so a great many short ones are slow: 260,000
 that last an hour each, over three years, take half a minute.
+Time also grows with the cards in force: that month takes 10 seconds with 50 cards of 2,000 rows.
