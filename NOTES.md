@@ -1,7 +1,11 @@
 # Notes
 
 ## Open questions
-None.
+- **Should a premium stop at list price?** The ticket puts it on top of whatever a borrower pays, but
+  rule 6 says that no team pays more than list price, so for now it stops there. Usage that lists at
+  1.00 and borrows for 0.95 pays 1.00 with `--premium 10`, not 1.045, and its lender earns 0.05. Like
+  the fee, it's held to list price for each commitment that the usage takes from, in each hour. So
+  what a borrower saves elsewhere doesn't make room for it.
 
 ## Rules that must always hold
 1. No usage is discounted twice.
@@ -9,11 +13,15 @@ None.
 3. My team's commitment covers my team's usage before it's lent, and before we borrow.
 4. A commitment covers only what it was bought for, and the narrowest is used first.
 5. The teams' charges add up to the whole bill, to the cent.
-6. My team never pays more than list price for its usage, and carries only its own waste.
+6. My team never pays more than list price for its usage, even with a premium, and carries only its
+   own waste.
 7. A commitment never discounts usage that its card leaves out, and no hour draws more than its fee.
 8. No fee goes to a smaller discount while usage with a deeper one on that card pays list price,
    except that the purchaser's usage comes before other teams'.
 9. Input without cards is billed as it was before there were cards, to the cent.
+10. A premium only moves money between teams. The whole bill, and which usage gets each discount,
+    are the same at any premium.
+11. Without a premium, every report is as it was before there were premiums.
 
 ## Other rules
 - A team's own spend commitment goes before another team's spare reservation, even where that raises
@@ -23,9 +31,13 @@ None.
   reservations were lent in proportion. The estimate counts teams that turn out not to borrow, and
   doesn't count spare cards. A commitment with a card goes by its discounts, whatever its team might
   later borrow.
-- A borrower pays the fee for the part that it used, up to list price, and keeps the saving. The
-  purchaser is relieved of that much waste, and makes no profit. What a fee has above list price is
-  its purchaser's waste, even if it's all used.
+- A borrower pays the fee for the part that it used and any premium on that, together up to list
+  price, and keeps the saving. The purchaser is relieved of waste by the fee alone, and its only
+  profit is the premium. What a fee has above list price is its purchaser's waste, even if it's all
+  used.
+- The premium on what a commitment lends in an hour goes to the nearest billionth of a dollar.
+  `premium_earned` is rounded to cents together with the four parts, so that they come to `cost`. So
+  a premium can change which figures get the odd cents, and move even `wasted` by one.
 - Shortage and surplus are shared in proportion, so that no team gains by its name or its place in a
   file.
 - Usage on a card pays list price less its row's discount, rounded up to a billionth of a dollar,
