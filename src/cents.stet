@@ -26,15 +26,15 @@ pub spec fn is_rounding_of(cents: Int, amount: Int) -> Bool {
 }
 
 // Rounds each amount up or down so that they come to `total` cents. Those that are nearest to the
-// next cent go up, and of two that are as near, the earlier.
-pub fn round_to_total(amounts: [Nanos], total: Int) -> List<Int> {
+// next cent go up, and of two that are as near, the earlier. An amount may be below zero.
+pub fn round_to_total(amounts: [Int], total: Int) -> List<Int> {
   proved require is_rounding_of(total, amounts.sum())
   claim result.size == amounts.size and result.sum() == total
   claim every i in 0..amounts.size { is_rounding_of(result[i], amounts[i]) }
 
-  var cents = amounts.map(amount => amount / nanos_per_cent)
+  var cents = amounts.map(amount => amount.floor_div(nanos_per_cent))
   var order = List.filled_by(amounts.size, at => at)
-  order.sort_by(at => -(amounts[at] % nanos_per_cent))
+  order.sort_by(at => -amounts[at].floor_mod(nanos_per_cent))
 
   for at in order[..total - cents.sum()] { cents[at] += 1 }
   cents

@@ -58,7 +58,7 @@ fn round_account(account: Account, cost_cents: Int) -> Charge {
   proved require is_rounding_of(cost_cents, account.exact_cost())
   claim result.adds_up() and result.cost.units == cost_cents and result.shows(account)
 
-  exact: [Nanos; 4] = [account.on_demand, account.own, account.borrowed, account.wasted]
+  exact: [Int; 4] = [account.on_demand, account.own, account.borrowed, account.wasted]
   parts = round_to_total(exact, cost_cents)
   Charge {
     list_cost: Usd.units(nearest(account.list_cost)),
