@@ -34,6 +34,10 @@ pub fn card_route(team: Size, card: Size, source: Source) -> Route {
 // Usage that commitments have covered, at list price, and what the team pays for it instead.
 pub data Covered { list_cost: Nanos = 0, paid: Nanos = 0 }
 
+// What usage borrowed at one step, from the commitments with this reach. `amount` is the capacity
+// that they gave for it.
+pub data Loan { reach: Reach, amount: Nanos, covered: Covered }
+
 // What usage took to get its discount: size units from reservations, dollars at list price from
 // flat spend commitments, and draws on the fees of those with cards.
 spec data Taken { units: Int = 0, dollars: Int = 0, draws: [Draw] = [] }
@@ -61,6 +65,7 @@ pub type Demand {
   pub readonly list_cost: Nanos,
   pub readonly own: Covered = Covered {},
   pub readonly borrowed: Covered = Covered {},
+  pub readonly loans: List<Loan> = [],
   own_taken: ProofOnly<Taken> = proof_only(Taken {}),
   borrowed_taken: ProofOnly<Taken> = proof_only(Taken {}),
 }
@@ -74,6 +79,9 @@ pub type Demand {
   claim is_backed(@borrowed, @borrowed_taken, @units, @list_cost)
   // Usage on a card pays list price less its discount.
   claim are_priced(@own_taken.draws) and are_priced(@borrowed_taken.draws)
+  // Its loans are all that it borrowed, and nothing that's its team's own.
+  claim @loans.sum(loan => loan.covered.list_cost) == @borrowed.list_cost
+  claim @loans.sum(loan => loan.covered.paid) == @borrowed.paid
 
 spec fn are_priced(draws: [Draw]) -> Bool {
   every draw in draws {
@@ -233,6 +241,11 @@ pub fn Demand.cover(edit self, kind: Kind, source: Source, amount: Nanos, paymen
   covered.list_cost += list_cost
   covered.paid += payment
 
+  if source is :borrowed and amount > 0 {
+    reach: Reach = if kind is :reservation { :family(@family) } else { :anything }
+    @loans.push(Loan { reach, amount, covered: Covered { list_cost, paid: payment } })
+  }
+
   match source {
     :own => @own_taken = proof_only(@own_taken.plus(kind, amount))
     :borrowed => @borrowed_taken = proof_only(@borrowed_taken.plus(kind, amount))
@@ -275,6 +288,14 @@ pub fn Demand.draw(edit self, source: Source, card: Size, discount: Percent, pay
   edit covered = if source is :own { @own } else { @borrowed }
   covered.list_cost += list_cost
   covered.paid += payment
+
+  if source is :borrowed {
+    @loans.push(Loan {
+      reach: :card(card),
+      amount: payment,
+      covered: Covered { list_cost, paid: payment },
+    })
+  }
 
   match source {
     :own => @own_taken = proof_only(Taken { ..@own_taken, draws })

@@ -32,3 +32,19 @@ test "the least usage still pays something on a card, and no more is covered tha
   demand.draw(:borrowed, card: 0, discount: 99.999999999, payment: 1)
   expect demand.borrowed == Covered { list_cost: 3, paid: 1 }
 }
+
+test "usage keeps a loan for each step at which it borrows something" {
+  var demand = Demand.new(team: 0, family: 7, units: 10, list_cost: 1000)
+  demand.cover(:reservation, :own, amount: 1, payment: 50)
+  demand.draw(:own, card: 0, discount: 50, payment: 50)
+  demand.cover(:reservation, :borrowed, amount: 2, payment: 120)
+  demand.draw(:borrowed, card: 2, discount: 20, payment: 0)
+  demand.draw(:borrowed, card: 3, discount: 20, payment: 80)
+  demand.cover(:spend, :borrowed, amount: 0, payment: 0)
+  demand.cover(:spend, :borrowed, amount: 400, payment: 300)
+  expect demand.loans == [
+    Loan { reach: :family(7), amount: 2, covered: Covered { list_cost: 200, paid: 120 } },
+    Loan { reach: :card(3), amount: 80, covered: Covered { list_cost: 100, paid: 80 } },
+    Loan { reach: :anything, amount: 400, covered: Covered { list_cost: 400, paid: 300 } },
+  ]
+}
