@@ -86,11 +86,12 @@ pub fn Market.share(edit self, pool: Pool, wants: [Nanos]) {
   received = split(matched, wants)
 
   at_fees = List.filled_by(given.size, k => {
-    Lot { amount: given[k], price: @supplies[pool.supplies[k]].fee_for(given[k]) }
+    Lot { amount: given[k], price: u64(@supplies[pool.supplies[k]].fee_for(given[k])) }
   })
 
   at_list = List.filled_by(received.size, k => {
-    Lot { amount: received[k], price: @demands[pool.demands[k]].worth(pool.kind, received[k]) }
+    list_cost = @demands[pool.demands[k]].worth(pool.kind, received[k])
+    Lot { amount: received[k], price: u64(list_cost) }
   })
 
   // All of the usage takes the same mix of the commitments. Each is held to list price by itself,

@@ -1,11 +1,12 @@
 // Prices what commitments give to usage: at a commitment's rate, or at list price if that's lower.
 import ./shares { Nanos }
 
-// Some capacity, and its price: the fee for it, or the list cost of the usage that it covers.
-pub data Lot { amount: Nanos, price: Nanos }
+// Some capacity, and its price: the fee for it, or the list cost of the usage that it covers. A
+// premium can double a fee, which may then be too large for an Int.
+pub data Lot { amount: Nanos, price: u64 }
 
 // Returns the price of `a.amount * b.amount`, at the lower of the two rates.
-spec fn lower_price(a: Lot, b: Lot) -> Int { min(a.price * b.amount, b.price * a.amount) }
+spec fn lower_price(a: Lot, b: Lot) -> Int { min(Int(a.price) * b.amount, Int(b.price) * a.amount) }
 
 // Returns the exact price of a lot's trade with `others`, times their total amount.
 spec fn scaled_price(lot: Lot, others: [Lot]) -> Int {
@@ -96,12 +97,12 @@ fn Ladder.scaled_price(self, lot: Lot) -> i128 {
   proof sum_scaled(
     @lots[..count],
     lot.amount,
-    other => other.price,
+    other => Int(other.price),
     other => lower_price(lot, other),
   )
   proof sum_scaled(
     @lots[count..],
-    lot.price,
+    Int(lot.price),
     other => other.amount,
     other => lower_price(lot, other),
   )
@@ -119,7 +120,7 @@ proof fn same_trade(lot: Lot, others: [Lot], sorted: [Lot]) {
 }
 
 proof fn at_own_price(lot: Lot, others: [Lot]) {
-  spec own_price = lot.price * others.sum(other => other.amount)
+  spec own_price = Int(lot.price) * others.sum(other => other.amount)
 
   claim scaled_price(lot, others) <= own_price
   claim scaled_price(lot, others) == own_price or others.any(other => is_cheaper(other, lot))

@@ -1,4 +1,4 @@
-fn lots(pairs: [(Nanos, Nanos)]) -> List<Lot> {
+fn lots(pairs: [(Nanos, u64)]) -> List<Lot> {
   pairs.map(((amount, price)) => Lot { amount, price })
 }
 
@@ -14,6 +14,12 @@ test "a fee may be above one team's list price, and below another's" {
 }
 
 test "the greatest lots can be traded" {
-  most = lots([(Int.max_value(), Int.max_value())])
+  most = lots([(Int.max_value(), u64(Int.max_value()))])
   expect trade(most, most) == [Int.max_value()]
+}
+
+test "so can a lot at twice the greatest fee" {
+  most = lots([(Int.max_value(), u64(Int.max_value()))])
+  doubled = lots([(Int.max_value(), 2 * u64(Int.max_value()))])
+  expect trade(most, doubled) == [Int.max_value()] and trade(doubled, most) == [Int.max_value()]
 }
