@@ -4,7 +4,7 @@ import ./inputs { Percent }
 import ./shares { Nanos, portion }
 
 // 100%, in the billionths that a Percent counts.
-const full_price = 100 * 1_000_000_000
+pub const full_price = 100 * 1_000_000_000
 
 // What a commitment covers: one family and region, those on a card, or any usage.
 pub type Reach = family(Size) | card(Size) | anything
@@ -363,6 +363,11 @@ pub fn Supply.fee_for(self, amount: Nanos) -> Nanos {
   // Rounding the running total makes the parts of a fully used commitment add up to its fee.
   used = @kept + @lent
   portion(@fee, used + amount, @capacity) - portion(@fee, used, @capacity)
+}
+
+// Returns the part of the fee that goes with what it lent, which came after all that it kept.
+pub fn Supply.lent_fee(self) -> Nanos {
+  portion(@fee, @kept + @lent, @capacity) - portion(@fee, @kept, @capacity)
 }
 
 // True if this is `before`, with perhaps more of it given to `source`.

@@ -8,6 +8,7 @@ pub type Number = Decimal(9)
 pub type Amount = Number where it >= 0, "can't be negative"
 pub type Positive = Number where it > 0, "must be more than 0"
 pub type Percent = Number where 0 <= it < 100, "must be at least 0 and less than 100"
+pub type Premium = Number where 0 <= it <= 100, "must be from 0 to 100"  // A percentage.
 pub type Count = Int where it >= 1, "must be at least 1"
 
 pub data Machine { region: Name, family: Name, size: Name }
