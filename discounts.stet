@@ -32,6 +32,8 @@ pub type CardProblem = inputs.CardProblem
 pub type Statement = statements.Statement
 pub type TeamCharge = statements.TeamCharge
 pub type Charge = statements.Charge
+pub type PremiumStatement = statements.PremiumStatement
+pub type PremiumCharge = statements.PremiumCharge
 
 // The types of their fields.
 pub type Name = inputs.Name
@@ -39,6 +41,7 @@ pub type Number = inputs.Number
 pub type Amount = inputs.Amount
 pub type Positive = inputs.Positive
 pub type Percent = inputs.Percent
+pub type Premium = inputs.Premium
 pub type Count = inputs.Count
 pub type HourNumber = calendar.HourNumber
 pub type Usd = cents.Usd

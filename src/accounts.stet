@@ -1,6 +1,7 @@
 // Each team's exact costs, added up over the hours.
 import ./coverage { Demand, Supply }
 import ./pools { Market }
+import ./premiums { Premiums }
 import ./shares { Nanos }
 
 pub data Account {
@@ -10,19 +11,31 @@ pub data Account {
   borrowed: Nanos = 0,          // What it paid to use those of other teams.
   borrowed_savings: Nanos = 0,  // How much less that was than list price.
   wasted: Nanos = 0,            // The fees of its commitments that no usage paid for.
+  premium_paid: Nanos = 0,      // What it paid on top of `borrowed`, out of `borrowed_savings`.
+  premium_earned: Nanos = 0,    // What other teams paid on top for its commitments.
 }
 
-pub fn Account.cost(self) -> Nanos { @on_demand + @own + @borrowed + @wasted }
+pub fn Account.cost(self) -> Int {
+  @on_demand + @own + @borrowed + @premium_paid + @wasted - @premium_earned
+}
 
 // The same for claims, in which it can't overflow.
-pub spec fn Account.exact_cost(self) -> Int { @on_demand + @own + @borrowed + @wasted }
+pub spec fn Account.exact_cost(self) -> Int {
+  @on_demand + @own + @borrowed + @premium_paid + @wasted - @premium_earned
+}
 
 // Returns what the accounts pay toward commitments, whether used or wasted.
 pub spec fn fees_carried(accounts: [Account]) -> Int {
   accounts.sum(account => account.own + account.borrowed + account.wasted)
 }
 
+// Returns how much more premium was paid than earned, which should always be 0.
+pub spec fn premium_imbalance(accounts: [Account]) -> Int {
+  accounts.sum(account => account.premium_paid - account.premium_earned)
+}
+
 pub proof fn costs_add_up(accounts: [Account]) {
+  require premium_imbalance(accounts) == 0
   claim accounts.sum(account => account.exact_cost())
     == fees_carried(accounts) + accounts.sum(account => account.on_demand)
 }
@@ -115,6 +128,12 @@ pub fn post(edit accounts: [Account], market: Market) {
 
     accounts[supply.team].wasted -= supply.earned
   }
+}
+
+// Adds the premiums of an hour that's been posted.
+pub fn post_premiums(edit accounts: [Account], market: Market, premiums: Premiums) {
+  for at, demand in market.demands { accounts[demand.team].premium_paid += premiums.paid[at] }
+  for at, supply in market.supplies { accounts[supply.team].premium_earned += premiums.earned[at] }
 }
 
 fn Account.add_usage(edit self, demand: Demand) {

@@ -3,20 +3,24 @@
 part ledger_terms, proofs/ledger
 
 import ./accounts {
-  Account, Column, costs_add_up, fees_carried, post, posting, undiscounted, usage_total,
+  Account, Column, costs_add_up, fees_carried, post, post_premiums, posting, premium_imbalance,
+  undiscounted, usage_total,
 }
 import ./calendar { Hour, Period }
 import ./cards { Card, RateCards }
 import ./cents { is_nearest, nanos_per_cent }
 import ./coverage { Demand, Reach, Supply }
-import ./inputs { Amount, CardCommitment, CardProblem, Commitment, Number, Percent, Problem, Usage }
+import ./inputs {
+  Amount, CardCommitment, CardProblem, Commitment, Number, Percent, Premium, Problem, Usage,
+}
 import ./numbering { Numbering }
 import ./pools { Market }
+import ./premiums { Premiums }
 import ./prices { PriceList }
 import ./rounds
 import ./rules { Offer, UsageLine, keeps_every_rule, offers, usage_lines }
 import ./shares { Nanos }
-import ./statements { Statement }
+import ./statements { PremiumStatement, Statement }
 
 pub type Ledger {
   period: Period,
@@ -295,19 +299,25 @@ pub fn Ledger.statement(self) -> Statement {
         < @fees_of(row.team) + @list_cost_of(row.team)
   }
 
-  accounts = @books().accounts
+  @statement_with_premium(0).charges()
+}
+
+// The same, where a borrower pays `premium` percent more for what it borrows, up to list price, and
+// the purchaser earns that.
+pub fn Ledger.statement_with_premium(self, premium: Premium) -> PremiumStatement {
+  accounts = @books(premium).accounts
   bill = @holdings.sum(holding => holding.fees) + accounts.sum(account => account.on_demand)
 
   // The search is very slow without this step.
   proof costs_add_up(accounts)
-  Statement.of(@teams.sorted_names(), accounts, bill)
+  PremiumStatement.of(@teams.sorted_names(), accounts, bill)
 }
 
 // Each team's account before it's rounded to cents, in the order of the teams' names. The
 // proofs also keep the markets that were posted to them, one for each hour that had usage.
 internal data Books { accounts: List<Account>, markets: ProofOnly<List<Market>> }
 
-internal fn Ledger.books(self) -> Books {
+internal fn Ledger.books(self, premium: Premium = 0) -> Books {
   claim fees_carried(result.accounts) == @holdings.sum(holding => holding.fees)
   claim @is_settled_by(result.markets)
   claim result.accounts.sum(account => account.on_demand)
@@ -343,6 +353,7 @@ internal fn Ledger.books(self) -> Books {
     rounds.apply(edit market, cards)
     spec before = accounts
     post(edit accounts, market)
+    post_premiums(edit accounts, market, Premiums.of(market, premium))
     proof one_more_posted(accounts, before, opening, markets, market)
 
     spec entry = @hours.entry_list()[markets.size]

@@ -255,6 +255,60 @@ test "the size limit counts a card at its deepest discount, even one with no pri
   ledger.buy_on_card("ads", hours(0, 1), 200_000, "steep")
 }
 
+// Returns a line for each team: on demand + own + borrowed + wasted - premium earned = cost, and
+// borrowed savings.
+fn Ledger.lines_at(self, premium: Premium) -> List<Text> {
+  @statement_with_premium(premium).teams.map(row => {
+    Charge { on_demand, own, borrowed, wasted, cost, borrowed_savings, .. } = row.charge
+    parts = "{on_demand} + {own} + {borrowed} + {wasted} - {row.premium_earned}"
+    "{row.team} {parts} = {cost}, saved {borrowed_savings}"
+  })
+}
+
+test "a premium goes from the borrower to the purchaser, whose waste is as before" {
+  var ledger = ledger_for(hours(0, 1))
+  ledger.buy("web", hours(0, 9), 4.80, :reservation(m5("xlarge"), 4))
+  ledger.run(0, "web", "large", 3)
+  ledger.run(0, "ads", "xlarge", 2)
+  expect ledger.lines_at(10) == [
+    "ads 0.00 + 0.00 + 2.64 + 0.00 - 0.00 = 2.64, saved 1.36",
+    "web 0.00 + 1.80 + 0.00 + 0.60 - 0.24 = 2.16, saved 0.00",
+  ]
+}
+
+test "it stops at list price in each hour, whatever the borrower saves in another" {
+  var ledger = ledger_for(hours(0, 2))
+  ledger.buy("ml", hours(0, 1), 0.95, :spend(5))
+  ledger.buy("web", hours(1, 2), 0.50, :spend(50))
+  for hour in 0..2 { ledger.run(u8(hour), "ads", "large", 1) }
+  expect ledger.lines_at(20) == [
+    "ads 0.00 + 0.00 + 1.60 + 0.00 - 0.00 = 1.60, saved 0.40",
+    "ml 0.00 + 0.00 + 0.00 + 0.00 - 0.05 = -0.05, saved 0.00",
+    "web 0.00 + 0.00 + 0.00 + 0.00 - 0.10 = -0.10, saved 0.00",
+  ]
+}
+
+test "a cent of premium between two lenders is still a cent" {
+  var ledger = ledger_for(hours(0, 1))
+  for team in ["ml", "web"] { ledger.buy(team, hours(0, 1), 0.50, :spend(50)) }
+  ledger.run(0, "ads", "large", 2)
+  expect ledger.lines_at(1) == [
+    "ads 0.00 + 0.00 + 1.01 + 0.00 - 0.00 = 1.01, saved 0.99",
+    "ml 0.00 + 0.00 + 0.00 + 0.00 - 0.00 = 0.00, saved 0.00",
+    "web 0.00 + 0.00 + 0.00 + 0.00 - 0.01 = -0.01, saved 0.00",
+  ]
+}
+
+test "a fee that its premium takes past the size limit is still billed" {
+  var ledger = ledger_for(hours(0, 1))
+  ledger.buy("web", hours(0, 1), 8_000_000_000, :reservation(m5("large"), 1))
+  ledger.run(0, "ads", "large", 1)
+  expect ledger.lines_at(100) == [
+    "ads 0.00 + 0.00 + 1.00 + 0.00 - 0.00 = 1.00, saved 0.00",
+    "web 0.00 + 0.00 + 0.00 + 7999999999.00 - 0.00 = 7999999999.00, saved 0.00",
+  ]
+}
+
 // Amounts from the least to the most that can be written, where rounding and overflow do harm.
 table Extreme | amount: Positive {
   least       | 0.000000001
@@ -277,6 +331,7 @@ test "extreme amounts are refused as they're added, or else billed" (
   small: (Extreme, Extreme),
   discount: Percent,
   steps: List<Step>,
+  premium: Premium,
 ) {
   var prices = PriceList.new()
   prices.add(Price { machine: m5("large"), units: large.0.amount, hourly_price: large.1.amount })
@@ -293,6 +348,9 @@ test "extreme amounts are refused as they're added, or else billed" (
 
   statement = ledger.statement()
   expect statement.total().cost == statement.bill
+  for tried in [premium, 100] {
+    expect ledger.statement_with_premium(tried).total().cost == statement.bill
+  }
 }
 
 fn Ledger.take_step(edit self, id: Str, step: Step) {
