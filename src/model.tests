@@ -4,9 +4,10 @@ import random
 import ./accounts { Account }
 import ./calendar { Hour, Period }
 import ./cards { RateCards }
+import ./cents { Usd }
 import ./inputs {
-  Amount, Benefit, CardCommitment, Commitment, Machine, Number, Percent, Positive, Price, Rate,
-  Usage,
+  Amount, Benefit, CardCommitment, Commitment, Machine, Number, Percent, Positive, Premium, Price,
+  Rate, Usage,
 }
 import ./ledger { Ledger }
 import ./prices { PriceList }
@@ -196,10 +197,12 @@ data Costs {
   borrowed: F64 = 0,
   wasted: F64 = 0,
   borrowed_savings: F64 = 0,
+  premium_earned: F64 = 0,
 }
 
 // One hour of the model. The two `left` lists hold the fraction of each deal and run that remains.
 data World {
+  premium: Premium,
   prices: Prices,
   cards: [Card; 3],
   deals: List<Deal>,
@@ -265,6 +268,11 @@ fn World.list_rate(self, run: Run, group: Group) -> F64 {
     / total(alike.size, r => group.measure(alike[r], @prices))
 }
 
+// Returns the premium on borrowing for `price`, which may take it as far as list price.
+fn World.premium_on(self, price: F64, list_cost: F64) -> F64 {
+  min(price * F64(@premium) / 100, list_cost - price)
+}
+
 // Shares the group's deals among its runs, each of which offers a fraction of itself.
 fn World.share(edit self, group: Group, offered: [F64]) {
   spare = @spare(group)
@@ -290,6 +298,11 @@ fn World.share(edit self, group: Group, offered: [F64]) {
       payment = min(deal.hourly_fee(), deal.capacity() * list_rate) * taken[d] * part
       @costs[Int(deal.team)].wasted -= payment
       paid += payment
+      if deal.team != run.team {
+        premium = @premium_on(payment, deal.capacity() * list_rate * taken[d] * part)
+        @costs[Int(deal.team)].premium_earned += premium
+        paid += premium
+      }
     }
 
     edit costs = @costs[Int(run.team)]
@@ -340,14 +353,16 @@ fn World.spend_card(edit self, team: Team?, name: CardName, discount: Percent) {
   drawn = min(unspent.sum(), uncovered.sum() * rate)
   if drawn <= 0 { return }
 
+  // This is for each dollar that's drawn.
+  premium = if team is none { @premium_on(1, 1 / rate) } else { 0.0 }
   for r, run in copy @runs {
     paid = drawn * uncovered[r] / uncovered.sum()
     @run_left[r] -= paid / rate / run.list_cost(@prices)
     edit costs = @costs[Int(run.team)]
     costs.on_demand -= paid / rate
     if team is none {
-      costs.borrowed += paid
-      costs.borrowed_savings += paid / rate - paid
+      costs.borrowed += paid * (1 + premium)
+      costs.borrowed_savings += paid / rate - paid * (1 + premium)
     } else {
       costs.own += paid
     }
@@ -358,10 +373,11 @@ fn World.spend_card(edit self, team: Team?, name: CardName, discount: Percent) {
     given = drawn * unspent[d] / unspent.sum()
     @deal_left[d] -= given / deal.hourly_fee()
     @costs[Int(deal.team)].wasted -= given
+    @costs[Int(deal.team)].premium_earned += given * premium
   }
 }
 
-fn Month.expected(self) -> List<Costs> {
+fn Month.expected(self, premium: Premium) -> List<Costs> {
   var costs = List.filled(Team.all.size, Costs {})
   for hour in @period.first..=@period.last {
     deals = @deals.filter(deal => deal.term.first() <= hour <= deal.term.last())
@@ -374,7 +390,16 @@ fn Month.expected(self) -> List<Costs> {
 
     deal_left = List.filled(deals.size, 1.0)
     run_left = List.filled(runs.size, 1.0)
-    var world = World { prices: @prices, cards: @cards, deals, runs, deal_left, run_left, costs }
+    var world = World {
+      premium,
+      prices: @prices,
+      cards: @cards,
+      deals,
+      runs,
+      deal_left,
+      run_left,
+      costs,
+    }
 
     for team in Team.all {
       for model in families { world.share_all(Group { team, model }) }
@@ -401,13 +426,14 @@ fn Month.expected(self) -> List<Costs> {
 // The library rounds shares to a billionth of a size unit, and a unit's fee may be thousands.
 fn is_near(nanos: Int, dollars: F64) -> Bool { (F64(nanos) / 1e9 - dollars).abs() < 0.00001 }
 
-fn expect_agreement(month: Month) {
+fn expect_agreement(month: Month, premium: Premium = 0) {
   ledger = month.ledger()
-  statement = ledger.statement()
-  accounts = ledger.books().accounts
+  statement = ledger.statement_with_premium(premium)
+  if premium == 0 { expect ledger.statement() == statement.charges() }
+  accounts = ledger.books(premium).accounts
   var bill = 0.0
-  for team, costs in month.expected() {
-    cost = costs.on_demand + costs.own + costs.borrowed + costs.wasted
+  for team, costs in month.expected(premium) {
+    cost = costs.on_demand + costs.own + costs.borrowed + costs.wasted - costs.premium_earned
     bill += cost
     at = statement.teams.find_where(row => row.team == Team.all[team].name) else {
       expect cost == 0 and costs.list_cost == 0
@@ -419,9 +445,10 @@ fn expect_agreement(month: Month) {
     expect is_near(account.list_cost, costs.list_cost)
     expect is_near(account.on_demand, costs.on_demand)
     expect is_near(account.own, costs.own)
-    expect is_near(account.borrowed, costs.borrowed)
+    expect is_near(account.borrowed + account.premium_paid, costs.borrowed)
     expect is_near(account.wasted, costs.wasted)
-    expect is_near(account.borrowed_savings, costs.borrowed_savings)
+    expect is_near(account.borrowed_savings - account.premium_paid, costs.borrowed_savings)
+    expect is_near(account.premium_earned, costs.premium_earned)
 
     // These are rounded up or down, so that they add up.
     row = statement.teams[at]
@@ -429,6 +456,7 @@ fn expect_agreement(month: Month) {
     expect (F64(row.charge.own) - costs.own).abs() < 0.01
     expect (F64(row.charge.borrowed) - costs.borrowed).abs() < 0.01
     expect (F64(row.charge.wasted) - costs.wasted).abs() < 0.01
+    expect (F64(row.premium_earned) - costs.premium_earned).abs() < 0.01
     expect (F64(row.charge.cost) - cost).abs() < 0.01
 
     // These go to the nearest cent.
@@ -444,6 +472,21 @@ test "every amount agrees with the model's" (month: Month) { expect_agreement(mo
 
 // Generated months are mostly small, and teams seldom compete in them. This one is crowded.
 test "so does every amount of a busy month" (seed: u64) { expect_agreement(busy_month(seed)) }
+
+// Round premiums take some prices to list price exactly.
+type Markup = tens(Tenths) | most | odd(Premium)
+
+fn Markup.premium(self) -> Premium {
+  match self {
+    :tens(count) => Number(10 * count)
+    :most => 100
+    :odd(premium) => premium
+  }
+}
+
+test "so does every amount with a premium" (month: Month, seed: u64, markup: Markup) {
+  for tried in [month, busy_month(seed)] { expect_agreement(tried, markup.premium()) }
+}
 
 fn busy_month(seed: u64) -> Month {
   var rng = random.new(seed)
@@ -507,12 +550,16 @@ test "hours that are billed together cost what they do apart" (month: Month) {
   expect (together - apart).abs() <= 0.02  // Each of four bills is rounded.
 }
 
+fn Month.bill_alone(self, team: Str) -> Usd {
+  deals = @deals.filter(deal => deal.team.name == team)
+  runs = @runs.filter(run => run.team.name == team)
+  Month { ..self, deals, runs }.statement().bill
+}
+
 test "sharing leaves no team worse off than it would be alone" (month: Month, seed: u64) {
   for tried in [month, busy_month(seed)] {
     for row in tried.statement().teams {
-      deals = tried.deals.filter(deal => deal.team.name == row.team)
-      runs = tried.runs.filter(run => run.team.name == row.team)
-      expect row.charge.cost <= Month { ..tried, deals, runs }.statement().bill + 0.01
+      expect row.charge.cost <= tried.bill_alone(row.team) + 0.01
     }
   }
 }
@@ -552,5 +599,28 @@ test "no other team pays for a fee above list price" (month: Month, seed: u64, t
     dear = Month { ..tried, prices: :real }.with_reservation_fee(team, :hundreds(1))
     dearer = dear.with_reservation_fee(team, :hundreds(7))
     expect_others_alike(dear, dearer, team, account => account.cost())
+  }
+}
+
+test "a premium only moves money between teams" (month: Month, seed: u64, markup: Markup) {
+  for tried in [month, busy_month(seed)] {
+    ledger = tried.ledger()
+    accounts = ledger.books(markup.premium()).accounts
+    expect accounts.map(account => Account { ..account, premium_paid: 0, premium_earned: 0 })
+      == ledger.books().accounts
+    expect accounts.sum(account => account.premium_paid - account.premium_earned) == 0
+    expect ledger.statement_with_premium(markup.premium()).bill == ledger.statement().bill
+  }
+}
+
+test "with a premium, order still moves nothing, and no team is worse off than alone" (
+  month: Month,
+  seed: u64,
+  markup: Markup,
+) {
+  for tried in [month, busy_month(seed)] {
+    statement = tried.ledger().statement_with_premium(markup.premium())
+    expect statement == tried.ledger(is_reversed: true).statement_with_premium(markup.premium())
+    for row in statement.teams { expect row.charge.cost <= tried.bill_alone(row.team) + 0.01 }
   }
 }
