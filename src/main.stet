@@ -5,6 +5,7 @@ import system
 import ./calendar { Hour, Period }
 import ./cards { RateCards }
 import ./csv_files { for_each_row }
+import ./inputs { Premium }
 import ./ledger { Ledger }
 import ./prices { PriceList }
 import ./report
@@ -18,10 +19,13 @@ data Options {
   rates: cli.File?,       // CSV of rate cards, for the commitments that name one
   from: Hour,             // the first hour to bill, such as 2026-12-01T00:00:00Z
   to: Hour,               // the hour after the last one to bill
+  premium: Premium?,      // what borrowers pay lenders on top, from 0 to 100, up to list price
   csv: Bool,              // print CSV instead of a table
 } where from.number < to.number, "--to must be after --from"
 
-Options is cli.Cli { from as "--from HOUR", to as "--to HOUR" }
+Options is cli.Cli {
+  from as "--from HOUR", to as "--to HOUR", premium as "--premium PERCENT"
+}
 
 fn read_ledger(options: Options) -> Ledger {
   var prices = PriceList.new()
@@ -65,8 +69,14 @@ fn main() -> u8 {
     }
   }
 
-  statement = ledger.statement()
-  output = if options.csv { report.as_csv(statement) } else { report.as_table(statement) }
+  statement = ledger.statement_with_premium(options.premium else 0)
+  has_premium = options.premium is not none
+  output = if options.csv {
+    report.as_csv(statement, has_premium)
+  } else {
+    report.as_table(statement, has_premium)
+  }
+
   io.with_stdout(print => print(output)) catch e {
     return io.report(3, "discounts: the output is incomplete: {e}")
   }

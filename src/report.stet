@@ -1,13 +1,20 @@
 // Lays a statement out for the analyst.
 import csv
 import unicode { Align }
-import ./statements { Charge, Statement }
+import ./cents { Usd }
+import ./statements { Charge, PremiumStatement }
 
 const headings: List<Text> = [
   "team", "list_cost", "on_demand", "own", "borrowed", "wasted", "cost", "borrowed_savings",
+  "premium_earned",
 ]
 
-fn cells(team: Str, charge: Charge) -> List<Text> {
+// The last column is left out unless the analyst gave a premium.
+fn column_count(has_premium: Bool) -> Size {
+  if has_premium { headings.size } else { headings.size - 1 }
+}
+
+fn cells(team: Str, charge: Charge, premium_earned: Usd) -> List<Text> {
   [
     team,
     "{charge.list_cost}",
@@ -17,23 +24,30 @@ fn cells(team: Str, charge: Charge) -> List<Text> {
     "{charge.wasted}",
     "{charge.cost}",
     "{charge.borrowed_savings}",
+    "{premium_earned}",
   ]
 }
 
 // Returns aligned columns, with a row for each team and then the whole bill.
-pub fn as_table(statement: Statement) -> Text {
+pub fn as_table(statement: PremiumStatement, has_premium: Bool) -> Text {
   var rows: List<List<Text>> = [headings]
-  for row in statement.teams { rows.push(cells(row.team, row.charge)) }
-  rows.push(cells("(all teams)", statement.total()))
+  for row in statement.teams { rows.push(cells(row.team, row.charge, row.premium_earned)) }
+  rows.push(cells("(all teams)", statement.total(), statement.total_premium_earned()))
 
-  alignments = List.filled_by(headings.size, at => if at == 0 { Align.left } else { Align.right })
+  count = column_count(has_premium)
+  for edit row in rows { row.truncate(count) }
+  alignments = List.filled_by(count, at => if at == 0 { Align.left } else { Align.right })
   unicode.format_table(rows, alignments)
 }
 
 // Returns a row for each team. There's no row of totals, so that a column can be summed.
-pub fn as_csv(statement: Statement) -> Text {
+pub fn as_csv(statement: PremiumStatement, has_premium: Bool) -> Text {
+  count = column_count(has_premium)
   var writer = csv.Writer.for_people(',', [:words], line_ending: :lf)
-  writer.write_row(headings)
-  for row in statement.teams { writer.write_row(cells(row.team, row.charge)) }
+  writer.write_row(headings[..count])
+  for row in statement.teams {
+    writer.write_row(cells(row.team, row.charge, row.premium_earned)[..count])
+  }
+
   writer.take_text()
 }
