@@ -43,11 +43,22 @@ pub fn as_table(statement: PremiumStatement, has_premium: Bool) -> Text {
 // Returns a row for each team. There's no row of totals, so that a column can be summed.
 pub fn as_csv(statement: PremiumStatement, has_premium: Bool) -> Text {
   count = column_count(has_premium)
-  var writer = csv.Writer.for_people(',', [:words], line_ending: :lf)
-  writer.write_row(headings[..count])
+  var text = csv_line(headings[..count])
   for row in statement.teams {
-    writer.write_row(cells(row.team, row.charge, row.premium_earned)[..count])
+    line = cells(row.team, row.charge, row.premium_earned)
+    if row.charge.cost < 0 {
+      // The writer would quote the whole row for a minus sign, though only the name needs its care.
+      text.add("{csv_line(line[..1]).trim_suffix("\n")},{line[1..count].join(",")}\n")
+    } else {
+      text.add(csv_line(line[..count]))
+    }
   }
 
+  text
+}
+
+fn csv_line(line: [Text]) -> Text {
+  var writer = csv.Writer.for_people(',', [:words], line_ending: :lf)
+  writer.write_row(line)
   writer.take_text()
 }
