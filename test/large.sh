@@ -1,6 +1,7 @@
 #!/bin/sh
 # Bills a month for 100 teams, 25 families and 1,000 commitments, and checks that the charges add up,
-# and that each team has its own usage and waste. With HOURS=8760 it bills a year.
+# that each team has its own usage and waste, and that a premium only moves money between teams.
+# With HOURS=8760 it bills a year.
 set -eu
 
 python3 - "${HOURS:-744}" <<'PYTHON'
@@ -51,15 +52,19 @@ with open("usage.csv", "w") as out:
                 list_costs[team] += prices[machine] * quantity
                 out.write(f"{when},{team},{machine},{quantity}\n")
 
-began = time.monotonic()
-output = subprocess.check_output([
-    os.environ["PROGRAM"], "--prices", "prices.csv", "--commitments", "commitments.csv",
-    "--usage", "usage.csv", "--from", hour(0), "--to", hour(hours), "--csv",
-], text=True)
-print(f"billed {hours * 1400:,} rows in {time.monotonic() - began:.1f} s")
+
+def bill(*options):
+    began = time.monotonic()
+    output = subprocess.check_output([
+        os.environ["PROGRAM"], "--prices", "prices.csv", "--commitments", "commitments.csv",
+        "--usage", "usage.csv", "--from", hour(0), "--to", hour(hours), "--csv", *options,
+    ], text=True)
+    print(f"billed {hours * 1400:,} rows in {time.monotonic() - began:.1f} s", *options)
+    return list(csv.DictReader(io.StringIO(output)))
+
 
 cent = Decimal("0.01")
-rows = list(csv.DictReader(io.StringIO(output)))
+rows = bill()
 assert [row["team"] for row in rows] == sorted(teams)
 for row in rows:
     parts = [Decimal(row[name]) for name in ("on_demand", "own", "borrowed", "wasted")]
@@ -75,4 +80,20 @@ def total(name):
 # Each team's on_demand is rounded by less than a cent.
 assert abs(total("cost") - total("on_demand") - sum(fees.values())) < cent * len(teams)
 assert all(total(name) > 0 for name in ("on_demand", "own", "borrowed", "wasted"))
+
+# No price here is over 72.5% of list price, so a premium of 25% is paid in full. None is under 60%,
+# so one of 100% stops at list price.
+for premium in (25, 100):
+    charged = bill("--premium", str(premium))
+    assert sum(Decimal(row["cost"]) for row in charged) == total("cost")
+    for before, row in zip(rows, charged, strict=True):
+        parts = [Decimal(row[name]) for name in ("on_demand", "own", "borrowed", "wasted")]
+        assert sum(parts) - Decimal(row["premium_earned"]) == Decimal(row["cost"]), row
+        for name in ("on_demand", "own", "wasted"):
+            assert abs(Decimal(row[name]) - Decimal(before[name])) <= cent, row
+
+        price, saved = Decimal(before["borrowed"]), Decimal(before["borrowed_savings"])
+        extra = price / 4 if premium == 25 else saved
+        assert abs(Decimal(row["borrowed"]) - price - extra) < 3 * cent, row
+        assert abs(Decimal(row["borrowed_savings"]) - saved + extra) < 2 * cent, row
 PYTHON
