@@ -37,6 +37,9 @@ pub data Covered { list_cost: Nanos = 0, paid: Nanos = 0 }
 // What usage borrowed at one step, from the commitments with this reach. `amount` is the capacity
 // that they gave for it.
 pub data Loan { reach: Reach, amount: Nanos, covered: Covered }
+  where covered.paid <= covered.list_cost
+
+pub spec fn Covered.savings(self) -> Int { @list_cost - @paid }
 
 // What usage took to get its discount: size units from reservations, dollars at list price from
 // flat spend commitments, and draws on the fees of those with cards.
@@ -81,7 +84,7 @@ pub type Demand {
   claim are_priced(@own_taken.draws) and are_priced(@borrowed_taken.draws)
   // Its loans are all that it borrowed, and nothing that's its team's own.
   claim @loans.sum(loan => loan.covered.list_cost) == @borrowed.list_cost
-  claim @loans.sum(loan => loan.covered.paid) == @borrowed.paid
+  claim @loans.sum(loan => loan.covered.savings()) == @borrowed.savings()
 
 spec fn are_priced(draws: [Draw]) -> Bool {
   every draw in draws {
@@ -364,6 +367,8 @@ pub fn Supply.fee_for(self, amount: Nanos) -> Nanos {
   used = @kept + @lent
   portion(@fee, used + amount, @capacity) - portion(@fee, used, @capacity)
 }
+
+pub spec fn Supply.is_lent_for_a_fee(self) -> Bool { @lent > 0 and @fee > 0 }
 
 // Returns the part of the fee that goes with what it lent, which came after all that it kept.
 pub fn Supply.lent_fee(self) -> Nanos {

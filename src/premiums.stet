@@ -9,6 +9,17 @@ import ./shares { Nanos, split }
 // The premium that each of a Market's demands paid, and that each of its supplies earned.
 pub data Premiums { paid: List<Nanos>, earned: List<Nanos> }
 
+pub spec fn Premiums.fits(self, market: Market) -> Bool {
+  @paid.size == market.demands.size
+    and @earned.size == market.supplies.size
+    // What borrowers pay is what lenders earn.
+    and @paid.sum() == @earned.sum()
+    // Usage pays only on what it borrowed, and that still costs no more than list price.
+    and (every at, demand in market.demands { @paid[at] <= demand.borrowed.savings() })
+    // A commitment earns nothing unless it's lent, and for a fee.
+    and every at, supply in market.supplies { @earned[at] == 0 or supply.is_lent_for_a_fee() }
+}
+
 // The commitments of one reach that were lent, and the loans that they made together. Each `at` is
 // a position in a Market.
 data Lending { lenders: List<Lender> = [], borrowers: List<Borrower> = [] }
@@ -16,20 +27,59 @@ data Lender { at: Size, amount: Nanos, fee: Nanos }
 data Borrower { at: Size, loan: Loan }
 
 pub fn Premiums.of(market: Market, premium: Premium) -> Premiums {
+  claim result.fits(market)
+  claim if premium == 0 { result.paid.sum() == 0 }
+
   var paid = List<Nanos>.filled(market.demands.size, 0)
   var earned = List<Nanos>.filled(market.supplies.size, 0)
   if premium == 0 { return Premiums { paid, earned } }
 
-  for _, lending in find_lendings(market) {
+  lendings = find_lendings(market)
+  for _, lending in lendings {
+    invariant paid.sum() == earned.sum()
+    invariant every at, amount in paid {
+      amount <= savings_in(lendings.entry_list(), at) - savings_in(_rest.entry_list(), at)
+    }
+
+    invariant every at, supply in market.supplies { earned[at] == 0 or supply.is_lent_for_a_fee() }
+
     (payments, earnings) = lending.premiums(premium)
-    for k, borrower in lending.borrowers { paid[borrower.at] += payments[k] }
+    spec before = paid
+    for k, borrower in lending.borrowers {
+      invariant every at, amount in paid {
+        amount <= before[at] + savings_of(lending.borrowers[..k], at)
+      }
+
+      paid[borrower.at] += payments[k]
+    }
+
     for k, lender in lending.lenders { earned[lender.at] += earnings[k] }
   }
 
   Premiums { paid, earned }
 }
 
+// Returns what the demand at this position saved by these loans.
+spec fn savings_of(borrowers: [Borrower], at: Int) -> Int {
+  borrowers.sum(borrower => if borrower.at == at { borrower.loan.covered.savings() } else { 0 })
+}
+
+spec fn savings_in(lendings: [MapEntry<Reach, Lending>], at: Int) -> Int {
+  lendings.sum(entry => savings_of(entry.value.borrowers, at))
+}
+
 fn find_lendings(market: Market) -> Map<Reach, Lending> {
+  claim every at, demand in market.demands {
+    savings_in(result.entry_list(), at) == demand.borrowed.savings()
+  }
+
+  claim every _, lending in result {
+    every lender in lending.lenders {
+      lender.fee == 0
+        or (market.supplies.get(lender.at) is some(supply) and supply.is_lent_for_a_fee())
+    }
+  }
+
   var lendings = Map<Reach, Lending>()
   for at, supply in market.supplies {
     if supply.lent == 0 { continue }
@@ -38,7 +88,20 @@ fn find_lendings(market: Market) -> Map<Reach, Lending> {
   }
 
   for at, demand in market.demands {
-    for loan in demand.loans { lendings[loan.reach].borrowers.push(Borrower { at, loan }) }
+    invariant every j, other in market.demands {
+      savings_in(lendings.entry_list(), j) == if j < at { other.borrowed.savings() } else { 0 }
+    }
+
+    spec before = lendings
+    for k, loan in demand.loans {
+      invariant every j: Size {
+        savings_in(lendings.entry_list(), j)
+          == savings_in(before.entry_list(), j)
+            + if j == at { demand.loans[..k].sum(done => done.covered.savings()) } else { 0 }
+      }
+
+      lendings[loan.reach].borrowers.push(Borrower { at, loan })
+    }
   }
 
   lendings
@@ -48,6 +111,11 @@ fn find_lendings(market: Market) -> Map<Reach, Lending> {
 // comes to with the premium added to each fee, less what it came to without. So, like a fee, it's
 // held to list price for each commitment by itself.
 fn Lending.premiums(self, premium: Premium) -> (List<Nanos>, List<Nanos>) {
+  claim result.0.size == @borrowers.size and result.1.size == @lenders.size
+  claim result.0.sum() == result.1.sum()
+  claim every k, borrower in @borrowers { result.0[k] <= borrower.loan.covered.savings() }
+  claim every k, lender in @lenders { lender.fee > 0 or result.1[k] == 0 }
+
   at_list = @borrowers.map(borrower => {
     Lot { amount: borrower.loan.amount, price: u64(borrower.loan.covered.list_cost) }
   })
