@@ -45,6 +45,14 @@ pub spec fn Account.is_within_list_price(self) -> Bool {
   @on_demand + @own + @borrowed + @borrowed_savings <= @list_cost
 }
 
+pub spec fn Account.has_premiums_of(self, other: Account) -> Bool {
+  @premium_paid == other.premium_paid and @premium_earned == other.premium_earned
+}
+
+pub spec fn Account.without_premiums(self) -> Account {
+  Account { ..self, premium_paid: 0, premium_earned: 0 }
+}
+
 pub type Column = list_cost | on_demand | own | borrowed | borrowed_savings | wasted
 
 pub spec fn Account.amount(self, column: Column) -> Int {
@@ -86,6 +94,18 @@ pub spec fn earnings(supplies: [Supply], team: Int) -> Int {
   supplies.sum(supply => if supply.team == team { supply.earned } else { 0 })
 }
 
+// True if the team has a commitment that was lent for a fee.
+pub spec fn lends(supplies: [Supply], team: Int) -> Bool {
+  any supply in supplies { supply.team == team and supply.is_lent_for_a_fee() }
+}
+
+// True if the hour's premiums took no more from the team than it saved by borrowing then, and gave
+// it nothing unless it lent.
+pub spec fn Account.follows_premiums(self, before: Account, market: Market, team: Int) -> Bool {
+  @premium_paid <= before.premium_paid + posting(market, team, :borrowed_savings)
+    and (@premium_earned == before.premium_earned or lends(market.supplies, team))
+}
+
 // Returns the list cost of the hour's usage that had no discount.
 pub spec fn undiscounted(market: Market) -> Int { market.demands.sum(demand => demand.uncovered()) }
 
@@ -104,6 +124,9 @@ pub fn post(edit accounts: [Account], market: Market) {
   claim every team, account in accounts {
     if (old accounts)[team].is_within_list_price() { account.is_within_list_price() }
   }
+
+  claim premium_imbalance(accounts) == premium_imbalance(old accounts)
+  claim every team, account in accounts { account.has_premiums_of((old accounts)[team]) }
 
   for at, demand in market.demands {
     invariant every team, account in accounts {
@@ -132,7 +155,30 @@ pub fn post(edit accounts: [Account], market: Market) {
 
 // Adds the premiums of an hour that's been posted.
 pub fn post_premiums(edit accounts: [Account], market: Market, premiums: Premiums) {
-  for at, demand in market.demands { accounts[demand.team].premium_paid += premiums.paid[at] }
+  proved require premiums.fits(market)
+  claim premium_imbalance(accounts) == premium_imbalance(old accounts)
+  claim fees_carried(accounts) == fees_carried(old accounts)
+  claim accounts.sum(account => account.on_demand)
+    == (old accounts).sum(account => account.on_demand)
+  claim every team, account in accounts {
+    account.without_premiums() == (old accounts)[team].without_premiums()
+      and account.follows_premiums((old accounts)[team], market, team)
+  }
+
+  claim if premiums.paid.sum() == 0 {
+    every team, account in accounts { account.has_premiums_of((old accounts)[team]) }
+  }
+
+  for at, demand in market.demands {
+    invariant every team, account in accounts {
+      account.premium_paid
+        <= (old accounts)[team].premium_paid
+          + usage_total(market.demands[..at], team, :borrowed_savings)
+    }
+
+    accounts[demand.team].premium_paid += premiums.paid[at]
+  }
+
   for at, supply in market.supplies { accounts[supply.team].premium_earned += premiums.earned[at] }
 }
 

@@ -3,8 +3,8 @@
 part ledger_terms, proofs/ledger
 
 import ./accounts {
-  Account, Column, costs_add_up, fees_carried, post, post_premiums, posting, premium_imbalance,
-  undiscounted, usage_total,
+  Account, Column, costs_add_up, fees_carried, lends, post, post_premiums, posting,
+  premium_imbalance, undiscounted, usage_total,
 }
 import ./calendar { Hour, Period }
 import ./cards { Card, RateCards }
@@ -305,6 +305,36 @@ pub fn Ledger.statement(self) -> Statement {
 // The same, where a borrower pays `premium` percent more for what it borrows, up to list price, and
 // the purchaser earns that.
 pub fn Ledger.statement_with_premium(self, premium: Premium) -> PremiumStatement {
+  spec books = @books(premium)
+
+  claim result.adds_up()
+  claim if premium == 0 {
+    every row in result.teams { row.premium_earned == 0 }
+  }
+
+  // Each hour is settled once, and each team is shown its own part of those hours.
+  claim @is_settled_by(books.markets)
+  claim @teams.is_ranking(result.teams.map(row => row.team), @ranks().teams)
+  claim result.teams.size == books.accounts.size and every rank, row in result.teams {
+    row.shows(books.accounts[rank])
+      and @explains(books.accounts[rank], row.team, rank, books.markets)
+  }
+
+  // No premium is in the bill.
+  claim is_nearest(
+    result.bill.units,
+    @holdings.sum(holding => holding.fees) + books.markets.sum(market => undiscounted(market)),
+  )
+
+  // Whatever the premium, borrowing never loses my team money, and it's never charged more than its
+  // own fees and its usage at list price.
+  claim every row in result.teams {
+    row.charge.borrowed_savings >= 0
+      and (row.charge.wasted.units - 1) * nanos_per_cent < @fees_of(row.team)
+      and (row.charge.cost.units - 1) * nanos_per_cent
+        < @fees_of(row.team) + @list_cost_of(row.team)
+  }
+
   accounts = @books(premium).accounts
   bill = @holdings.sum(holding => holding.fees) + accounts.sum(account => account.on_demand)
 
@@ -319,6 +349,11 @@ internal data Books { accounts: List<Account>, markets: ProofOnly<List<Market>> 
 
 internal fn Ledger.books(self, premium: Premium = 0) -> Books {
   claim fees_carried(result.accounts) == @holdings.sum(holding => holding.fees)
+  claim premium_imbalance(result.accounts) == 0
+  claim if premium == 0 {
+    every account in result.accounts { account.has_premiums_of(Account {}) }
+  }
+
   claim @is_settled_by(result.markets)
   claim result.accounts.sum(account => account.on_demand)
     == result.markets.sum(market => undiscounted(market))
@@ -338,6 +373,11 @@ internal fn Ledger.books(self, premium: Premium = 0) -> Books {
   for hour, usage in @hours {
     invariant fees_carried(accounts) == @holdings.sum(holding => holding.fees)
     invariant accounts.sum(account => account.on_demand) == markets.sum(done => undiscounted(done))
+    invariant premium_imbalance(accounts) == 0
+    invariant if premium == 0 {
+      every account in accounts { account.has_premiums_of(Account {}) }
+    }
+
     invariant is_posted(accounts, opening, markets)
     invariant markets.size + _rest.size() == @hours.size
     invariant identical(_rest.entry_list(), @hours.entry_list()[markets.size..])
@@ -376,7 +416,7 @@ internal fn Ledger.books(self, premium: Premium = 0) -> Books {
 fn opening_accounts(holdings: [Holding], ranks: Ranks) -> List<Account> {
   claim result.size == ranks.teams.size
   claim fees_carried(result) == holdings.sum(holding => holding.fees)
-  claim result.sum(account => account.on_demand) == 0
+  claim result.sum(account => account.on_demand) == 0 and premium_imbalance(result) == 0
   claim every rank, account in result { is_opening(account, ranked_fees(holdings, ranks, rank)) }
 
   var accounts = List.filled(ranks.teams.size, Account {})

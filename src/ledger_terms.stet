@@ -136,10 +136,18 @@ spec fn Ledger.explains(self, account: Account, team: Text, rank: Int, markets: 
   account.list_cost == @list_cost_of(team)
     and account.is_within_list_price()
     and account.wasted <= @fees_of(team)
+    and has_fair_premiums(account, rank, markets)
     and every column: Column {
       account.amount(column)
         == postings(markets, rank, column) + if column is :wasted { @fees_of(team) } else { 0 }
     }
+}
+
+// True if the team's premium leaves what it borrowed at or below list price, and it earned none
+// unless it lent for a fee.
+spec fn has_fair_premiums(account: Account, rank: Int, markets: [Market]) -> Bool {
+  account.premium_paid <= account.borrowed_savings
+    and (account.premium_earned == 0 or any market in markets { lends(market.supplies, rank) })
 }
 
 spec fn postings(markets: [Market], rank: Int, column: Column) -> Int {

@@ -28,9 +28,12 @@ spec fn is_posted(accounts: [Account], opening: [Account], markets: [Market]) ->
 }
 
 spec fn has_postings(account: Account, opening: Account, rank: Int, markets: [Market]) -> Bool {
-  account.is_within_list_price() and account.wasted <= opening.wasted and every column: Column {
-    account.amount(column) == opening.amount(column) + postings(markets, rank, column)
-  }
+  account.is_within_list_price()
+    and account.wasted <= opening.wasted
+    and has_fair_premiums(account, rank, markets)
+    and every column: Column {
+      account.amount(column) == opening.amount(column) + postings(markets, rank, column)
+    }
 }
 
 proof fn one_more_posted(
@@ -42,9 +45,11 @@ proof fn one_more_posted(
 ) {
   require is_posted(before, opening, markets), accounts.size == before.size
   require every rank, account in accounts {
-    account.is_within_list_price() and every column: Column {
-      account.amount(column) == before[rank].amount(column) + posting(market, rank, column)
-    }
+    account.is_within_list_price()
+      and account.follows_premiums(before[rank], market, rank)
+      and every column: Column {
+        account.amount(column) == before[rank].amount(column) + posting(market, rank, column)
+      }
   }
 
   claim is_posted(accounts, opening, markets + [market])
