@@ -343,6 +343,21 @@ pub fn Ledger.statement_with_premium(self, premium: Premium) -> PremiumStatement
   PremiumStatement.of(@teams.sorted_names(), accounts, bill)
 }
 
+// A premium only moves money between teams. The bill is the same at any premium, and so is each
+// hour's sharing, and all else in each team's account.
+pub proof fn only_moves_money(ledger: Ledger, premium: Premium) {
+  claim if ledger.books(premium) returns after and ledger.books() returns before {
+    identical(after.markets, before.markets) and every rank, account in after.accounts {
+      account.without_premiums() == before.accounts[rank]
+    }
+  }
+
+  claim if ledger.statement_with_premium(premium) returns after
+      and ledger.statement() returns before {
+    after.bill == before.bill
+  }
+}
+
 // Each team's account before it's rounded to cents, in the order of the teams' names. The
 // proofs also keep the markets that were posted to them, one for each hour that had usage.
 internal data Books { accounts: List<Account>, markets: ProofOnly<List<Market>> }
@@ -355,6 +370,16 @@ internal fn Ledger.books(self, premium: Premium = 0) -> Books {
   }
 
   claim @is_settled_by(result.markets)
+
+  // Each market is worked out from the ledger alone, whatever the premium.
+  claim every at, market in result.markets {
+    seen = @hours.entry_list()[at]
+    identical(
+      market,
+      settle(@holdings_by_id(), seen.key, seen.value, @ranks(), @cards.by_number(@prices)),
+    )
+  }
+
   claim result.accounts.sum(account => account.on_demand)
     == result.markets.sum(market => undiscounted(market))
   claim result.accounts.size == @teams.size() and every rank, team in @teams.sorted_names() {
@@ -363,7 +388,7 @@ internal fn Ledger.books(self, premium: Premium = 0) -> Books {
 
   ranks = @ranks()
   cards = @cards.by_number(@prices)
-  holdings = @holdings.sorted_by(holding => holding.id[..])
+  holdings = @holdings_by_id()
 
   var accounts = opening_accounts(holdings, ranks)
   spec opening = accounts
@@ -385,12 +410,12 @@ internal fn Ledger.books(self, premium: Premium = 0) -> Books {
       settles(done, @hours.entry_list()[at], @holdings, ranks, cards)
     }
 
-    var market = Market {
-      supplies: supplies(holdings, hour, ranks),
-      demands: demands(usage, ranks),
+    invariant every at, done in markets {
+      seen = @hours.entry_list()[at]
+      identical(done, settle(holdings, seen.key, seen.value, ranks, cards))
     }
 
-    rounds.apply(edit market, cards)
+    market = settle(holdings, hour, usage, ranks, cards)
     spec before = accounts
     post(edit accounts, market)
     post_premiums(edit accounts, market, Premiums.of(market, premium))
@@ -410,6 +435,21 @@ internal fn Ledger.books(self, premium: Premium = 0) -> Books {
   }
 
   Books { accounts, markets: proof_only(markets) }
+}
+
+fn Ledger.holdings_by_id(self) -> List<Holding> { @holdings.sorted_by(holding => holding.id[..]) }
+
+// Applies an hour's commitments to its usage. The premium has no say in this.
+fn settle(
+  holdings: [Holding],
+  hour: Hour,
+  usage: HourOfUsage,
+  ranks: Ranks,
+  cards: [Card],
+) -> Market {
+  var market = Market { supplies: supplies(holdings, hour, ranks), demands: demands(usage, ranks) }
+  rounds.apply(edit market, cards)
+  market
 }
 
 // Returns the accounts as they'd be with no usage, when every fee is its purchaser's waste.
