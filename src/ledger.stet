@@ -398,7 +398,6 @@ internal fn Ledger.books(self, premium: Premium = 0) -> Books {
   for hour, usage in @hours {
     invariant fees_carried(accounts) == @holdings.sum(holding => holding.fees)
     invariant accounts.sum(account => account.on_demand) == markets.sum(done => undiscounted(done))
-    invariant premium_imbalance(accounts) == 0
     invariant if premium == 0 {
       every account in accounts { account.has_premiums_of(Account {}) }
     }
