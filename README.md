@@ -43,6 +43,27 @@ In example/card/, web pays 5.00 an hour on this one:
 In the first hour web draws 3.00, and the rest goes to ads's m5, whose discount is deeper than that
 of data's c5. In the second web draws 1.00, and the other 4.00 cover 5.00 of data's c5.
 
+`--premium PERCENT` lets lenders earn something for carrying the risk of waste. A borrower pays that
+much on top of the price of what it borrows, and each purchaser earns what's paid on its own
+commitments. It's from 0 to 100, with up to nine decimal places. Here's the first example again:
+
+    tmp/main --prices example/prices.csv --commitments example/commitments.csv \
+      --usage example/usage.csv --from 2026-12-01T00:00:00Z --to 2026-12-01T02:00:00Z --premium 10
+
+    team         list_cost  on_demand   own  borrowed  wasted   cost  borrowed_savings  premium_earned
+    ads               4.00       0.00  0.00      2.97    0.00   2.97              1.03            0.00
+    data             10.00       4.00  4.50      0.00    0.00   8.35              0.00            0.15
+    web               8.00       0.00  4.80      0.00    3.60   8.28              0.00            0.12
+    (all teams)      22.00       4.00  9.30      2.97    3.60  19.60              1.03            0.27
+
+ads borrowed from data for 1.50 and from web for 1.20, and pays each 10% more. The premium is part of
+`borrowed`, and comes out of `borrowed_savings`. A team's `cost` is its four parts less its
+`premium_earned`, and may be below zero, as in -0.60. The whole bill and who gets each discount don't
+change. Nor does `wasted`, though the odd cents of rounding may fall differently.
+
+**A premium stops at list price,** for each commitment in each hour. What ads borrows from each of
+those teams lists at 2.00. So with `--premium 50` it pays web 1.80, but data 2.00 and not 2.25.
+
 ## The input
 Each file is CSV with a header. Columns may come in any order, and others are ignored.
 
@@ -112,8 +133,11 @@ For cards, `add` each `Rate` to a `RateCards`, pass that to `Ledger.new` after t
 each `CardCommitment` to `add_card_commitment`. A repeated rate or an unknown card fails with a
 `CardProblem`.
 
+For a premium of 10%, call `statement_with_premium(10)` in place of `statement`. Each row of its
+`PremiumStatement` has `premium_earned` beside the `charge`.
+
 ## What's proved, and what's tested
-The proofs run from the library's inputs to the `Statement` that it returns.
+The proofs run from the library's inputs to the statement that it returns.
 
 **What goes in** (src/prices.stet, src/cards.stet, and the `add_` methods in src/ledger.stet)
 - A usage row that's accepted is counted once, under its own hour, team, family and region. Its list
@@ -158,6 +182,15 @@ The proofs run from the library's inputs to the `Statement` that it returns.
 - Apart from that part of a cent, no team is charged more waste than its own fees, or more in all
   than those fees and its usage at list price.
 
+**With a premium** (`Ledger.statement_with_premium`, `only_moves_money` and src/premiums.stet)
+- All of the above holds, except that `borrowed` includes the premium paid, `borrowed_savings` is
+  that much lower, and a team's charge is its four parts less `premium_earned`.
+- The bill is the same at any premium, and so is which usage gets each discount. Before rounding, so
+  are each team's `on_demand`, `own` and `wasted`, and what borrowers pay is what lenders earn.
+- In each hour, what a team borrows for one family and region costs no more than list price, even
+  with its premium. So usage that borrows nothing pays none.
+- A team earns nothing unless it lent a commitment that has a fee. At 0, no team pays or earns any.
+
 **Only tested**
 - The command: reading the CSV files, leaving out usage that's outside the period, and the printed
   report with its row of totals.
@@ -168,6 +201,8 @@ The proofs run from the library's inputs to the `Statement` that it returns.
   card. Two pieces of this are proved by themselves: what some units are worth (`Demand.wanted` and
   `worth`), and the lower of a fee and a list price (src/rates.stet). How they're put together is only
   tested.
+- How much premium is paid within those limits, that it stops at list price for each commitment by
+  itself, and how it's divided among the lenders.
 - That the fee for one team's reservation never moves another team's waste, and that only its
   purchaser pays for a fee above list price.
 - The order of the teams' and cards' names, which figures get the odd cents, and which way half a
@@ -177,14 +212,14 @@ The proofs run from the library's inputs to the `Statement` that it returns.
 
 The tests compare whole statements with a plain model, both in cents and to a thousandth of a cent
 before rounding. They use round and real prices, free reservations, fractional discounts, cards that
-tie, and terms that outlast the period.
+tie, premiums, and terms that outlast the period.
 
 **Checked at run time.** The proofs are about calls that return. Arithmetic and indexes that aren't
 proved to fit are checked as the program runs, and would stop it before it gave a wrong statement.
 That accepted input never trips such a check is only tested, with the least and greatest amounts.
 
-A month of a million usage rows takes under 3 seconds, also with four cards of 2,000 rows. A year of
-12 million, without cards, takes 25 seconds and 1 GB.
+A month of a million usage rows takes under 3 seconds, also with a premium or four cards of 2,000
+rows. A year of 12 million, without cards, takes 25 seconds and 1 GB.
 Each hour looks through all of the period's commitments, so a great many short ones are slow: 260,000
 that last an hour each, over three years, take half a minute.
 Time also grows with the cards in force: that month takes 10 seconds with 50 cards of 2,000 rows.
