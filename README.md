@@ -185,8 +185,10 @@ The proofs run from the library's inputs to the statement that it returns.
 **With a premium** (`Ledger.statement_with_premium`, `only_moves_money` and src/premiums.stet)
 - All of the above holds, except that `borrowed` includes the premium paid, `borrowed_savings` is
   that much lower, and a team's charge is its four parts less `premium_earned`.
-- The bill is the same at any premium, and so is which usage gets each discount. Before rounding, so
-  are each team's `on_demand`, `own` and `wasted`, and what borrowers pay is what lenders earn.
+- The bill is the same at every premium above 0, and so is which usage gets each discount. Before
+  rounding, so are each team's `on_demand`, `own` and `wasted`. That they're also the same with no
+  premium is only tested.
+- Before rounding, the premium that borrowers pay is what lenders earn.
 - In each hour, what a team borrows for one family and region costs no more than list price, even
   with its premium. So usage that borrows nothing pays none.
 - A team earns nothing unless it lent a commitment that has a fee. At 0, no team pays or earns any.
@@ -223,3 +225,4 @@ rows. A year of 12 million, without cards, takes 25 seconds and 1 GB.
 Each hour looks through all of the period's commitments, so a great many short ones are slow: 260,000
 that last an hour each, over three years, take half a minute.
 Time also grows with the cards in force: that month takes 10 seconds with 50 cards of 2,000 rows.
+A premium can double the time if dozens of cards are lent to all of the usage.

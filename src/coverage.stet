@@ -68,6 +68,7 @@ pub type Demand {
   pub readonly list_cost: Nanos,
   pub readonly own: Covered = Covered {},
   pub readonly borrowed: Covered = Covered {},
+  keeps_loans: Bool,  // Only a premium needs them, and with many cards they take time.
   pub readonly loans: List<Loan> = [],
   own_taken: ProofOnly<Taken> = proof_only(Taken {}),
   borrowed_taken: ProofOnly<Taken> = proof_only(Taken {}),
@@ -82,9 +83,11 @@ pub type Demand {
   claim is_backed(@borrowed, @borrowed_taken, @units, @list_cost)
   // Usage on a card pays list price less its discount.
   claim are_priced(@own_taken.draws) and are_priced(@borrowed_taken.draws)
-  // Its loans are all that it borrowed, and nothing that's its team's own.
-  claim @loans.sum(loan => loan.covered.list_cost) == @borrowed.list_cost
-  claim @loans.sum(loan => loan.covered.savings()) == @borrowed.savings()
+  // If it keeps its loans, they're all that it borrowed, and nothing that's its team's own.
+  claim @loans.sum(loan => loan.covered.list_cost)
+    == if @keeps_loans { @borrowed.list_cost } else { 0 }
+  claim @loans.sum(loan => loan.covered.savings())
+    == if @keeps_loans { @borrowed.savings() } else { 0 }
 
 spec fn are_priced(draws: [Draw]) -> Bool {
   every draw in draws {
@@ -148,10 +151,16 @@ pub spec fn Demand.is_untouched(self) -> Bool {
   @uncovered() == @list_cost and @own_taken == Taken {} and @borrowed_taken == Taken {}
 }
 
-pub fn Demand.new(team: Size, family: Size, units: Nanos, list_cost: Nanos) -> Demand {
+pub fn Demand.new(
+  team: Size,
+  family: Size,
+  units: Nanos,
+  list_cost: Nanos,
+  keeps_loans: Bool = false,
+) -> Demand {
   require units > 0, list_cost > 0
 
-  Demand { team, family, units, list_cost }
+  Demand { team, family, units, list_cost, keeps_loans }
 }
 
 // Returns the list cost of the part that has no discount.
@@ -244,7 +253,7 @@ pub fn Demand.cover(edit self, kind: Kind, source: Source, amount: Nanos, paymen
   covered.list_cost += list_cost
   covered.paid += payment
 
-  if source is :borrowed and amount > 0 {
+  if @keeps_loans and source is :borrowed and amount > 0 {
     reach: Reach = if kind is :reservation { :family(@family) } else { :anything }
     @loans.push(Loan { reach, amount, covered: Covered { list_cost, paid: payment } })
   }
@@ -292,7 +301,7 @@ pub fn Demand.draw(edit self, source: Source, card: Size, discount: Percent, pay
   covered.list_cost += list_cost
   covered.paid += payment
 
-  if source is :borrowed {
+  if @keeps_loans and source is :borrowed {
     @loans.push(Loan {
       reach: :card(card),
       amount: payment,

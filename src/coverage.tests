@@ -34,7 +34,7 @@ test "the least usage still pays something on a card, and no more is covered tha
 }
 
 test "usage keeps a loan for each step at which it borrows something" {
-  var demand = Demand.new(team: 0, family: 7, units: 10, list_cost: 1000)
+  var demand = Demand.new(team: 0, family: 7, units: 10, list_cost: 1000, keeps_loans: true)
   demand.cover(:reservation, :own, amount: 1, payment: 50)
   demand.draw(:own, card: 0, discount: 50, payment: 50)
   demand.cover(:reservation, :borrowed, amount: 2, payment: 120)

@@ -344,17 +344,19 @@ pub fn Ledger.statement_with_premium(self, premium: Premium) -> PremiumStatement
 }
 
 // A premium only moves money between teams. The bill is the same at any premium, and so is each
-// hour's sharing, and all else in each team's account.
-pub proof fn only_moves_money(ledger: Ledger, premium: Premium) {
-  claim if ledger.books(premium) returns after and ledger.books() returns before {
-    identical(after.markets, before.markets) and every rank, account in after.accounts {
-      account.without_premiums() == before.accounts[rank]
+// hour's sharing, and all else in each team's account. At 0 no loans are kept, and that this
+// changes nothing else is only tested.
+pub proof fn only_moves_money(ledger: Ledger, a: Premium, b: Premium) {
+  require a > 0, b > 0
+  claim if ledger.books(a) returns at_a and ledger.books(b) returns at_b {
+    identical(at_a.markets, at_b.markets) and every rank, account in at_a.accounts {
+      account.without_premiums() == at_b.accounts[rank].without_premiums()
     }
   }
 
-  claim if ledger.statement_with_premium(premium) returns after
-      and ledger.statement() returns before {
-    after.bill == before.bill
+  claim if ledger.statement_with_premium(a) returns at_a
+      and ledger.statement_with_premium(b) returns at_b {
+    at_a.bill == at_b.bill
   }
 }
 
@@ -371,12 +373,19 @@ internal fn Ledger.books(self, premium: Premium = 0) -> Books {
 
   claim @is_settled_by(result.markets)
 
-  // Each market is worked out from the ledger alone, whatever the premium.
+  // Each market is worked out from the ledger alone, whatever the premium's size.
   claim every at, market in result.markets {
     seen = @hours.entry_list()[at]
     identical(
       market,
-      settle(@holdings_by_id(), seen.key, seen.value, @ranks(), @cards.by_number(@prices)),
+      settle(
+        @holdings_by_id(),
+        seen.key,
+        seen.value,
+        @ranks(),
+        @cards.by_number(@prices),
+        premium > 0,
+      ),
     )
   }
 
@@ -411,10 +420,10 @@ internal fn Ledger.books(self, premium: Premium = 0) -> Books {
 
     invariant every at, done in markets {
       seen = @hours.entry_list()[at]
-      identical(done, settle(holdings, seen.key, seen.value, ranks, cards))
+      identical(done, settle(holdings, seen.key, seen.value, ranks, cards, premium > 0))
     }
 
-    market = settle(holdings, hour, usage, ranks, cards)
+    market = settle(holdings, hour, usage, ranks, cards, keeps_loans: premium > 0)
     spec before = accounts
     post(edit accounts, market)
     post_premiums(edit accounts, market, Premiums.of(market, premium))
@@ -438,15 +447,20 @@ internal fn Ledger.books(self, premium: Premium = 0) -> Books {
 
 fn Ledger.holdings_by_id(self) -> List<Holding> { @holdings.sorted_by(holding => holding.id[..]) }
 
-// Applies an hour's commitments to its usage. The premium has no say in this.
+// Applies an hour's commitments to its usage.
 fn settle(
   holdings: [Holding],
   hour: Hour,
   usage: HourOfUsage,
   ranks: Ranks,
   cards: [Card],
+  keeps_loans: Bool,
 ) -> Market {
-  var market = Market { supplies: supplies(holdings, hour, ranks), demands: demands(usage, ranks) }
+  var market = Market {
+    supplies: supplies(holdings, hour, ranks),
+    demands: demands(usage, ranks, keeps_loans),
+  }
+
   rounds.apply(edit market, cards)
   market
 }
@@ -504,14 +518,16 @@ fn supplies(holdings: [Holding], hour: Hour, ranks: Ranks) -> List<Supply> {
   found
 }
 
-fn demands(usage: HourOfUsage, ranks: Ranks) -> List<Demand> {
+fn demands(usage: HourOfUsage, ranks: Ranks, keeps_loans: Bool) -> List<Demand> {
   claim result.sum(demand => demand.paid()) == 0
   claim every demand in result { demand.is_untouched() }
   claim is_permutation(usage_lines(result), lines_in(usage, ranks))
 
   var found = List<Demand>()
   for (team, family), used in usage.by_team_and_family {
-    found.push(Demand.new(ranks.teams[team], ranks.families[family], used.units, used.list_cost))
+    found.push(
+      Demand.new(ranks.teams[team], ranks.families[family], used.units, used.list_cost, keeps_loans)
+    )
   }
 
   found.sort_by(demand => (demand.team, demand.family))

@@ -26,6 +26,7 @@ data Lending { lenders: List<Lender> = [], borrowers: List<Borrower> = [] }
 data Lender { at: Size, amount: Nanos, fee: Nanos }
 data Borrower { at: Size, loan: Loan }
 
+// Unless `premium` is 0, the market's demands have to have kept their loans.
 pub fn Premiums.of(market: Market, premium: Premium) -> Premiums {
   claim result.fits(market)
   claim if premium == 0 { result.paid.sum() == 0 }
@@ -70,7 +71,7 @@ spec fn savings_in(lendings: [MapEntry<Reach, Lending>], at: Int) -> Int {
 
 fn find_lendings(market: Market) -> Map<Reach, Lending> {
   claim every at, demand in market.demands {
-    savings_in(result.entry_list(), at) == demand.borrowed.savings()
+    savings_in(result.entry_list(), at) <= demand.borrowed.savings()
   }
 
   claim every _, lending in result {
@@ -89,7 +90,7 @@ fn find_lendings(market: Market) -> Map<Reach, Lending> {
 
   for at, demand in market.demands {
     invariant every j, other in market.demands {
-      savings_in(lendings.entry_list(), j) == if j < at { other.borrowed.savings() } else { 0 }
+      savings_in(lendings.entry_list(), j) <= if j < at { other.borrowed.savings() } else { 0 }
     }
 
     spec before = lendings

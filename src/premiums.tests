@@ -13,7 +13,7 @@ fn flat(team: Size, capacity: Nanos, fee: Nanos) -> Supply {
 
 // In these tests a size unit lists at 1.
 fn usage(team: Size, list_cost: Nanos, family: Size = 0) -> Demand {
-  Demand.new(team, family, list_cost, list_cost)
+  Demand.new(team, family, list_cost, list_cost, keeps_loans: true)
 }
 
 // Returns what each demand paid and each supply earned. The one card has 50% off family 0, and 5%
@@ -63,8 +63,8 @@ test "nor can one row of a card draw on what another saves" {
 
 test "it may stop for one borrower of a reservation, and not for another" {
   supply = Supply.new(web, :family(0), capacity: 20, fee: 2000)
-  cheap = Demand.new(ads, 0, units: 10, list_cost: 1020)
-  dear = Demand.new(ml, 0, units: 10, list_cost: 3000)
+  cheap = Demand.new(ads, 0, units: 10, list_cost: 1020, keeps_loans: true)
+  dear = Demand.new(ml, 0, units: 10, list_cost: 3000, keeps_loans: true)
   expect charged(10, [supply], [cheap, dear]) == ([20, 100], [120])
 }
 
