@@ -61,8 +61,9 @@ ads borrowed from data for 1.50 and from web for 1.20, and pays each 10% more. T
 `premium_earned`, and may be below zero, as in -0.60. The whole bill and who gets each discount don't
 change. Nor does `wasted`, though the odd cents of rounding may fall differently.
 
-**A premium stops at list price,** for each commitment in each hour. What ads borrows from each of
-those teams lists at 2.00. So with `--premium 50` it pays web 1.80, but data 2.00 and not 2.25.
+**A premium stops at list price,** for each commitment, family and region in each hour. What ads
+borrows from each of those teams lists at 2.00. So with `--premium 50` it pays web 1.80, but data 2.00
+and not 2.25. What a team saves on one row of a card makes no room for a premium on another.
 
 ## The input
 Each file is CSV with a header. Columns may come in any order, and others are ignored.
@@ -137,7 +138,9 @@ For a premium of 10%, call `statement_with_premium(10)` in place of `statement`.
 `PremiumStatement` has `premium_earned` beside the `charge`.
 
 ## What's proved, and what's tested
-The proofs run from the library's inputs to the statement that it returns.
+The proofs run from the library's inputs to the statement that it returns. They show that the charges
+add up, and that the rules below are kept. Within those rules, the size of each team's share, and of
+any premium, is only tested.
 
 **What goes in** (src/prices.stet, src/cards.stet, and the `add_` methods in src/ledger.stet)
 - A usage row that's accepted is counted once, under its own hour, team, family and region. Its list
@@ -162,49 +165,49 @@ The proofs run from the library's inputs to the statement that it returns.
   that the purchaser's usage comes before other teams'.
 - A commitment is lent only if its team's eligible usage is all covered by that team's own
   commitments. Usage borrows only if its team has itself used up every commitment that could cover it.
-- The narrowest goes first. Usage takes from its team's spend commitments only if the team has itself
-  used up its reservations for that family and region, and borrows from spend commitments only if
-  everyone's reservations for it are used up. In the same way, the cards that could cover it go before
-  flat commitments, a card with fewer rows before one with more, and of two with equally many, the
-  one with the deeper discount for it.
-- No commitment is left idle while usage that it could cover has no discount. A reservation or a
-  card may still be idle because a wider commitment covered that usage, while other usage has none.
-- What usage pays toward commitments is what they earn, and none earns the fee for its idle capacity.
+- Of the commitments that could cover some usage, the narrowest is used up first: reservations, then
+  cards, then flat commitments. A card with fewer rows goes before one with more, and then the deeper
+  discount goes first. This holds among a team's own commitments, and again among those that are lent.
+- No commitment is left idle while usage that it could cover has no discount. That doesn't make the
+  bill the lowest possible, as the example under "Who gets each discount" shows.
+- In total, what usage pays toward fees is what comes off the purchasers' waste. The fee for idle
+  capacity is always waste.
 
 **The statement** (`Ledger.statement`)
 - The bill is the fees in force plus the list cost of the usage that had no discount, to the nearest
   cent. The teams' charges add up to it, and each team's four parts to its charge.
 - Each team is listed once. Its `list_cost` is that of all its own usage, and its `on_demand`, `own`,
   `borrowed` and `borrowed_savings` come from that usage alone. Its `wasted` is its own fees, less
-  what its own commitments earned.
-- `list_cost` and `borrowed_savings` are right to the nearest cent, and the other figures are less
-  than a cent from their unrounded amounts.
+  the part of them that usage paid.
+- A team's `list_cost` and `borrowed_savings` are right to the nearest cent, and its other figures are
+  less than a cent from their unrounded amounts. The totals add up those rounded figures, so any but
+  `cost` may be several cents out.
 - Apart from that part of a cent, no team is charged more waste than its own fees, or more in all
   than those fees and its usage at list price.
 
 **With a premium** (`Ledger.statement_with_premium`, `only_moves_money` and src/premiums.stet)
 - All of the above holds, except that `borrowed` includes the premium paid, `borrowed_savings` is
   that much lower, and a team's charge is its four parts less `premium_earned`.
-- The bill is the same at every premium above 0, and so is which usage gets each discount. Before
-  rounding, so are each team's `on_demand`, `own` and `wasted`. That they're also the same with no
-  premium is only tested.
-- Before rounding, the premium that borrowers pay is what lenders earn.
+- A premium only moves money between teams. It doesn't change the bill, which usage gets each
+  discount, or a team's unrounded `on_demand`, `own` and `wasted`. This is proved between any two
+  premiums above 0. That they match a premium of 0, or none, is only tested.
+- Before rounding, borrowers pay as much premium in total as lenders earn.
 - In each hour, what a team borrows for one family and region costs no more than list price, even
   with its premium. So usage that borrows nothing pays none.
 - A team earns nothing unless it lent a commitment that has a fee. At 0, no team pays or earns any.
 
 **Only tested**
 - The command: reading the CSV files, leaving out usage that's outside the period, and the printed
-  report with its row of totals.
+  report.
+- The totals of the teams' figures, in the report and in the library.
 - That valid input is accepted, that a repeated commitment id is refused, what a card counts for in the
   size limit, and the reason that's given for a refusal.
 - The amounts within the limits above: the proportions, which usage a flat commitment goes to first,
-  that a reservation's units cover all that they're worth, and the rate that usage pays without a
-  card. Two pieces of this are proved by themselves: what some units are worth (`Demand.wanted` and
-  `worth`), and the lower of a fee and a list price (src/rates.stet). How they're put together is only
-  tested.
-- How much premium is paid within those limits, that it stops at list price for each commitment by
-  itself, and how it's divided among the lenders.
+  that a reservation covers all the usage that it's worth, and the rate that usage pays without a
+  card. Parts of that arithmetic are proved (`Demand.wanted`, `Demand.worth` and src/rates.stet), but
+  not how they're put together.
+- That a borrower pays the given percentage as its premium, that this stops at list price for each
+  commitment by itself, and that it goes to the team that lent that commitment.
 - That the fee for one team's reservation never moves another team's waste, and that only its
   purchaser pays for a fee above list price.
 - The order of the teams' and cards' names, which figures get the odd cents, and which way half a
