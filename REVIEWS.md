@@ -45,3 +45,50 @@ Each of these is documented or could be wanted, but could hurt someone.
    last.
 7. **`--premium` accepts `1e1` and `10.0000000000`,** both as 10, though the ticket allows nine
    places. The CSV files refuse `1e3`.
+
+## 2027-01-07, at 644b7be (a second look at the same code)
+**No bug found.**
+
+### What I tried
+- 3,000 random bills against the programs built from before the premium (702ec80) and, for the half
+  without cards, from before cards (225cbfb). Without `--premium`, each report was the same byte for
+  byte. A million rows without cards took 1.0 seconds in all three.
+- The same bills with commitments or usage rows split in two, teams renamed, and `units` scaled up or
+  down by 1,000. No figure moved by more than a cent. Three hours billed one at a time added up to
+  the three together, but for rounding.
+- Cells that span lines or hold what looks like a row, headers that nearly match, thousands
+  separators, exponents, time zones, leap seconds, and a period from the year 0 to 9999. Files given
+  to the wrong option, and one replaced or rewritten while it was read. Each was billed rightly or
+  refused, but see point 12.
+- The library from another project: its example from before cards, a copied ledger, an id used again
+  after a refusal, hours before 1970, and statements taken while a million rows were added.
+- Other large shapes: a million prices (2 seconds), a million teams (3), 200,000 lenders with tied
+  or sorted rates (1), and a million rows with 20,000 flat commitments (6), with a card for each of
+  1,400 teams (7), or with 200 ignored columns (11).
+- The gaps that README.md and NOTES.md name. Those that could hurt someone, and that the owner hasn't
+  settled in a ticket, are below.
+
+### For the owner to decide
+These go on from the seven above. In the small examples a machine lists at 1.00, for one hour.
+
+8. **A misspelled name moves money without a warning.** Let web pay 50 on a card with m5 at 50%, and
+   run 100 of m5 in `west`. The bill is 50.00, but 150.00 if the card's row says `West`, though then
+   no row of the card has a price. Or let web reserve 100 machines for 50, and let web and ads each
+   run 100. With `--premium 10` web pays 50.00 and ads 100.00. If the reservation's team is `Web`,
+   each pays 77.50, and `Web` is owed 5.00. Should standard error name such a card, or a team with no
+   usage?
+9. **Hours that are missing from the usage are billed as waste, without a warning.** Bill the
+   example's two hours of usage with `--to 2027-01-01T00:00:00Z`. The bill is 5807.20, of which
+   5791.20 is `wasted`. That's right if nothing ran, but an export that stopped early looks the same.
+   Rows outside the period are counted on standard error, and hours without a row aren't.
+10. **With many teams, the row of totals can be dollars out.** README.md says "several cents". Let
+    1,000 teams each run 0.144, with no commitments. The totals are a `list_cost` of 140.00 and a
+    `cost` of 144.00, as if the company paid over list price. Both are really 144.00.
+11. **Very many flat commitments can add a cent to a long bill.** Let web have 1,000 of them, each
+    with a fee of 1 at 40% off, and run 3,000 machines in every hour of 2026. The exact bill is
+    20440000.00, and the program gives that for one commitment with a fee of 1,000. For the 1,000 it
+    gives 20440000.01. NOTES.md's rules on rounding don't mention what a flat commitment covers.
+12. **Ditto marks in an ignored column drop rows.** Give the usage a last column `note`, and three
+    rows with quantities 1, 2 and 4, whose notes are `batch`, `"` and `"`. The bill is 3.00 and not
+    7.00, with exit code 0. That's how CSV reads two bare quotes, and a spreadsheet would have
+    escaped them, so it takes a file that was written by hand or by a careless script.
