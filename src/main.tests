@@ -156,6 +156,39 @@ test "a wrong command line exits with 2" with scenarios {
   })
 }
 
+test "usage in two files is refused, and not billed by halves" with scenarios {
+  lines = usage_csv.utf8_lossy().lines()
+  with_example(() => {
+    write_file("usage", "{usage_header}{lines[1..4].join("\n")}\n")
+    write_file("second", "{usage_header}{lines[4..].join("\n")}\n")
+    expect bill(options: "--usage second")
+      == refused("--usage was given twice (see --help)", exit_code: 2)
+  })
+}
+
+test "no option takes a value twice, even the same one" with scenarios {
+  (name, value) = each(
+    ("--prices", "prices"),
+    ("--commitments", "commitments"),
+    ("--usage", "usage"),
+    ("--rates", "rates"),
+    ("--from", "2026-12-01T00:00:00Z"),
+    ("--to", "2026-12-01T02:00:00Z"),
+    ("--premium", "10"),
+  )
+
+  with_card_example(() => {
+    expect bill(options: "--rates rates --premium 10 {name}{each(" ", "=")}{value}")
+      == refused("{name} was given twice (see --help)", exit_code: 2)
+  })
+}
+
+test "--csv takes no value, so it may be repeated" with scenarios {
+  with_example(() => {
+    expect bill(options: "--csv --csv") == bill(options: "--csv")
+  })
+}
+
 test "a damaged file is billed or refused" (file: u8, position: u16, new_byte: u8?) with scenarios {
   (name, original) =
     [("prices", prices_csv), ("commitments", commitments_csv), ("usage", usage_csv)][file % 3]
