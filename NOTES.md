@@ -22,6 +22,7 @@
 10. A premium only moves money between teams. The whole bill, and which usage gets each discount,
     are the same at any premium.
 11. Without a premium, every report is as it was before there were premiums.
+12. No option that I give is dropped in favor of another.
 
 ## Other rules
 - A team's own spend commitment goes before another team's spare reservation, even where that raises

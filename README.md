@@ -21,7 +21,8 @@ price the borrowed usage was. `--csv` prints the teams' rows for a spreadsheet.
 The period includes `--from` and excludes `--to`. Usage outside it is left out, and counted on
 standard error. The exit code is 1 for a bad row, which is named by file and line, 2 for a wrong
 option or an unreadable file, and 3 if the output couldn't be written. A closed pipe ends it
-quietly, with 141.
+quietly, with 141. Giving an option that takes a value twice is a wrong option, even if the values
+are equal, so put all of the usage in one file.
 
 A spend commitment may have a rate card, with a discount for each family and region that it covers.
 In example/card/, web pays 5.00 an hour on this one:

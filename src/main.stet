@@ -61,7 +61,7 @@ fn read_ledger(options: Options) -> Ledger {
 }
 
 fn main() -> u8 {
-  options = cli.read<Options>("discounts") catch e { return cli.report(e) }
+  options = cli.read<Options>("discounts", reject_repeats: true) catch e { return cli.report(e) }
   ledger = read_ledger(options) catch e {
     return match e {
       csv_files.BadLine(bad) => io.report(1, "discounts: {system.unquoted_line("{bad}")}")
