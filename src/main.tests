@@ -67,6 +67,17 @@ test "usage outside the period is left out, and counted" with scenarios {
   })
 }
 
+test "two hours of usage, billed for all of December, get a warning" with scenarios {
+  with_example(() => {
+    result = run_command("{files} --from 2026-12-01T00:00:00Z --to 2027-01-01T00:00:00Z")
+    expect result.exit_code == 0
+    expect result.stdout.lines().last()
+      == "(all teams)      22.00       4.00  9.30      2.70  5791.20  5807.20              1.30"
+    expect result.stderr
+      == "discounts: hours with no usage rows: 742, the first 2026-12-01T02:00:00Z\n"
+  })
+}
+
 test "columns may be reordered, padded or extra, in a spreadsheet's own encoding" with scenarios {
   with_example(() => {
     expected = bill()

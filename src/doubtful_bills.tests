@@ -1,0 +1,65 @@
+// Bills that may be wrong, and get a warning, run through the real main on a simulated machine.
+import server/scenarios { CommandResult, run_command, write_file }
+import ./main
+
+// The rows of each input file, and which hours of 1 December to bill.
+data Input {
+  prices: List<Text> = ["west,m5,large,4,1", "west,c5,large,4,1", "west,t2,free,1,0"],
+  rates: List<Text> = [],
+  commitments: List<Text> = [],
+  usage: List<Text> = [],
+  from: Int = 0,
+  to: Int = 1,
+}
+
+const commitments_header =
+  "id,team,kind,start,end,hourly_fee,region,family,size,count,discount_percent,rate_card"
+
+const term = "2026-12-01T00:00:00Z,2026-12-02T00:00:00Z"
+const reservation = "web-m5,web,reservation,{term},1.2,west,m5,large,2,,"
+
+fn hour(number: Int) -> Text { "2026-12-01T{number.zero_pad(2)}:00:00Z" }
+
+fn with_header(header: Str, rows: [Text]) -> Text { "{header}\n{rows.join("\n")}\n" }
+
+fn write_files(input: Input) {
+  write_file("prices.csv", with_header("region,family,size,units,hourly_price", input.prices))
+  write_file("rates.csv", with_header("rate_card,region,family,discount_percent", input.rates))
+  write_file("commitments.csv", with_header(commitments_header, input.commitments))
+  write_file("usage.csv", with_header("hour,team,region,family,size,quantity", input.usage))
+}
+
+const files =
+  "--prices prices.csv --rates rates.csv --commitments commitments.csv --usage usage.csv"
+
+fn bill(input: Input, options: Str = "--csv") -> CommandResult {
+  write_files(input)
+  run_command("{files} --from {hour(input.from)} --to {hour(input.to)} {options}")
+}
+
+fn on_a_machine(scene: fn()) { scenarios.run(main.main, autostart: false, scene) }
+
+fn charges(rows: [Text]) -> Text {
+  with_header("team,list_cost,on_demand,own,borrowed,wasted,cost,borrowed_savings", rows)
+}
+
+fn warnings(lines: [Text]) -> Text { lines.map(line => "discounts: {line}\n").join("") }
+
+test "hours with no usage rows are counted, and a quantity of 0 is a row" with scenarios {
+  usage: List<Text> = [
+    "{hour(3)},web,west,m5,large,1",
+    "{hour(0)},web,west,m5,large,2",
+    "{hour(1)},web,west,m5,large,0",
+    "{hour(5)},web,west,m5,large,9",
+  ]
+
+  on_a_machine(() => {
+    expect bill(Input { commitments: [reservation], usage, to: 5 }) == CommandResult {
+      stdout: charges(["web,3.00,0.00,1.80,0.00,4.20,6.00,0.00"]),
+      stderr: warnings([
+        "usage rows outside the period, and not billed: 1",
+        "hours with no usage rows: 2, the first 2026-12-01T02:00:00Z",
+      ]),
+    }
+  })
+}
