@@ -63,3 +63,48 @@ test "hours with no usage rows are counted, and a quantity of 0 is a row" with s
     }
   })
 }
+
+type EarlyHour = Int where 0 <= it < 6
+type Run = one | zero | free
+
+// The ledger keeps nothing of usage that costs nothing, but it's still a row.
+table cells_of(run: Run) -> Str {
+  :one  => "web,west,m5,large,1"
+  :zero => "web,west,m5,large,0"
+  :free => "web,west,t2,free,1"
+}
+
+test "any hours without a row are reported, and billed as if nothing ran" (
+  rows: List<(EarlyHour, Run)>,
+  first: EarlyHour,
+  last: EarlyHour,
+) with scenarios {
+  (from, to) = (min(first, last), max(first, last) + 1)
+  usage = rows.map(((at, run)) => "{hour(at)},{cells_of(run)}")
+  input = Input { commitments: [reservation], usage, from, to }
+
+  var missing = List<Int>()
+  for at in from..to {
+    if not rows.any(row => row.0 == at) { missing.push(at) }
+  }
+
+  var expected = List<Text>()
+  outside = rows.count(row => not from <= row.0 < to)
+  if outside > 0 {
+    expected.push("usage rows outside the period, and not billed: {outside}")
+  }
+
+  options = each("", "--csv")
+  on_a_machine(() => {
+    zeros = missing.map(at => "{hour(at)},{cells_of(:zero)}")
+    complete = bill(Input { ..input, usage: usage + zeros }, options)
+    expect complete.stderr == warnings(expected)
+
+    if missing.first() is some(at) {
+      expected.push("hours with no usage rows: {missing.size}, the first {hour(at)}")
+    }
+
+    expect bill(input, options)
+      == CommandResult { stdout: complete.stdout, stderr: warnings(expected) }
+  })
+}
