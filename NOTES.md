@@ -23,6 +23,7 @@
     are the same at any premium.
 11. Without a premium, every report is as it was before there were premiums.
 12. No option that I give is dropped in favor of another.
+13. A warning changes nothing in the report.
 
 ## Other rules
 - A team's own spend commitment goes before another team's spare reservation, even where that raises

@@ -94,6 +94,15 @@ Each file is CSV with a header. Columns may come in any order, and others are ig
   refused if fees and list costs together, or an hour's units, or all commitments' hourly capacity,
   would pass 9.2 billion. A commitment with a card counts at its deepest discount.
 
+## Warnings
+Some input is valid, but may make the bill wrong. Each warning is one line on standard error, also
+with `--csv`. It changes nothing in the report, and the exit code is still 0.
+
+    discounts: hours with no usage rows: 742, the first 2026-12-01T02:00:00Z
+
+An export may have stopped early, and the fees for those hours are billed as waste. A row with
+quantity 0 is a row, so add one for an hour in which nothing ran.
+
 ## Who gets each discount
 Each hour is settled by itself, in this order:
 

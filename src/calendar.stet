@@ -55,3 +55,44 @@ pub fn Period.hours_shared_with(self, other: Period) -> Size {
 
   max(0, min(@end.number, other.end.number) - max(@start.number, other.start.number))
 }
+
+internal data MissingHours { count: Int, first: Hour }
+
+// Returns the period's hours that aren't in `seen`, if there are any. It takes as long as `seen` is
+// large, however long the period is.
+internal fn Period.hours_missing_from(self, seen: Set<Int>) -> MissingHours? {
+  claim (result is none) == every number in @start.number..@end.number { seen.has(number) }
+  claim if result is some(missing) {
+    @has(missing.first)
+      and not seen.has(missing.first.number)
+      and every earlier in @start.number..missing.first.number { seen.has(earlier) }
+  }
+
+  claim if result is some(missing) {
+    missing.count == range_list(@start.number, @end.number).count(number => not seen.has(number))
+  }
+
+  (start, end) = (@start.number, @end.number)
+  proof seen_or_missing(seen, start, end)
+  for number in start..end {
+    if not seen.has(number) {
+      count = end - start - seen.count(other => start <= other < end)
+      return MissingHours { count, first: Hour { number } }
+    }
+  }
+
+  none
+}
+
+proof fn seen_or_missing(seen: Set<Int>, start: Int, end: Int) {
+  require start <= end
+  claim seen.count(other => start <= other < end)
+      + range_list(start, end).count(number => not seen.has(number))
+    == end - start
+  decreases end - start
+
+  if start == end { return }
+  seen_or_missing(seen, start, end - 1)
+  prove seen.count(other => start <= other < end)
+    == seen.count(other => start <= other < end - 1) + Int(seen.has(end - 1))
+}

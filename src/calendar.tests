@@ -28,3 +28,9 @@ test "two periods share the hours that both have" {
   hours = List.filled_by(6, number => Hour { number })
   expect a.hours_shared_with(b) == hours.count(hour => a.has(hour) and b.has(hour))
 }
+
+test "the longest period misses all of its hours but those that were seen" {
+  (start, end) = (Hour { number: -17_268_672 }, Hour { number: 70_389_527 })
+  expect Period { start, end }.hours_missing_from(Set.of([0, start.number, end.number]))
+    == MissingHours { count: 87_658_197, first: Hour { number: start.number + 1 } }
+}

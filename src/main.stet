@@ -10,6 +10,7 @@ import ./ledger { Ledger }
 import ./prices { PriceList }
 import ./report
 import ./rows { CommitmentRow, PriceRow, RateRow, UsageRow }
+import ./warnings { Warning }
 
 // Applies a company's prepaid commitments to its teams' hourly usage, and prints each team's cost.
 data Options {
@@ -27,7 +28,7 @@ Options is cli.Cli {
   from as "--from HOUR", to as "--to HOUR", premium as "--premium PERCENT"
 }
 
-fn read_ledger(options: Options) -> Ledger {
+fn read_ledger(options: Options, edit warnings: List<Warning>) -> Ledger {
   var prices = PriceList.new()
   for_each_row(options.prices.path(), (row: PriceRow) => prices.add(row.price()))
 
@@ -37,7 +38,7 @@ fn read_ledger(options: Options) -> Ledger {
   }
 
   period = Period { start: options.from, end: options.to }
-  var ledger = Ledger.new(period, prices, cards), left_out = 0
+  var ledger = Ledger.new(period, prices, cards)
   for_each_row(
     options.commitments.path(),
     (row: CommitmentRow) => {
@@ -49,12 +50,16 @@ fn read_ledger(options: Options) -> Ledger {
     optional: ["rate_card"],
   )
 
+  // The ledger can't say which hours had rows, since it keeps none that cost nothing.
+  var hours_seen = Set<Int>(), left_out = 0
   for_each_row(options.usage.path(), (row: UsageRow) => {
+    _ = hours_seen.add(row.hour.number)
     if period.has(row.hour) { ledger.add_usage(row.usage()) } else { left_out += 1 }
   })
 
-  if left_out > 0 {
-    Log.line("discounts: usage rows outside the period, and not billed: {left_out}")
+  if left_out > 0 { warnings.push(:rows_outside_period(left_out)) }
+  if period.hours_missing_from(hours_seen) is some(hours) {
+    warnings.push(:hours_without_rows(hours))
   }
 
   ledger
@@ -62,12 +67,15 @@ fn read_ledger(options: Options) -> Ledger {
 
 fn main() -> u8 {
   options = cli.read<Options>("discounts", reject_repeats: true) catch e { return cli.report(e) }
-  ledger = read_ledger(options) catch e {
+  var warnings = List<Warning>()
+  ledger = read_ledger(options, edit warnings) catch e {
     return match e {
       csv_files.BadLine(bad) => io.report(1, "discounts: {system.unquoted_line("{bad}")}")
       io.Error(reason) => io.report(2, "discounts: {reason}")
     }
   }
+
+  for warning in warnings { Log.line("discounts: {system.unquoted_line("{warning}")}") }
 
   statement = ledger.statement_with_premium(options.premium else 0)
   has_premium = options.premium is not none

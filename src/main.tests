@@ -53,7 +53,10 @@ test "CSV output, in which a team's name can't run as a formula" with scenarios 
     """
   with_example(() => {
     write_file("usage", "{usage_header}2026-12-01T00:00:00Z,=1+1,west,m5,large,1\n")
-    expect bill(options: "--csv") == CommandResult { stdout: expected }
+    expect bill(options: "--csv") == CommandResult {
+      stdout: expected,
+      stderr: "discounts: hours with no usage rows: 1, the first 2026-12-01T01:00:00Z\n",
+    }
   })
 }
 

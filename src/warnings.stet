@@ -1,0 +1,14 @@
+// What the command says about input that it accepts, but that may make the bill wrong.
+import ./calendar { MissingHours }
+
+pub type Warning = rows_outside_period(count: Int) | hours_without_rows(MissingHours)
+
+pub Warning is Shown {
+  fn text(self) -> Text {
+    match self {
+      :rows_outside_period(count) => "usage rows outside the period, and not billed: {count}"
+      :hours_without_rows(hours) =>
+        "hours with no usage rows: {hours.count}, the first {hours.first}"
+    }
+  }
+}
