@@ -108,3 +108,24 @@ test "any hours without a row are reported, and billed as if nothing ran" (
       == CommandResult { stdout: complete.stdout, stderr: warnings(expected) }
   })
 }
+
+test "a card with no priced row is named, and one with a priced row at 0% isn't" with scenarios {
+  input = Input {
+    rates: ["three-year,West,m5,50", "one-year,north,r6,30", "one-year,west,c5,0"],
+    commitments: [
+      "web-plan,web,spend,{term},50,,,,,,three-year",
+      "ads-plan,ads,spend,{term},10,,,,,,one-year",
+    ],
+    usage: ["{hour(0)},web,west,m5,large,100", "{hour(0)},ads,west,c5,large,10"],
+  }
+
+  on_a_machine(() => {
+    expect bill(input) == CommandResult {
+      stdout: charges([
+        "ads,10.00,0.00,10.00,0.00,0.00,10.00,0.00",
+        "web,100.00,100.00,0.00,0.00,50.00,150.00,0.00",
+      ]),
+      stderr: warnings(["no row of rate card three-year has a price"]),
+    }
+  })
+}
