@@ -129,3 +129,69 @@ test "a card with no priced row is named, and one with a priced row at 0% isn't"
     }
   })
 }
+
+// These are in name order.
+table Plan | card: Str {
+  capital  | "Wide"
+  spaced   | "one year"
+  wide     | "wide"
+}
+
+table Family | cells: Str | has_price: Bool {
+  in_use     | "west,m5"  | true
+  unused     | "east,c5"  | true
+  free       | "west,t2"  | true
+  misspelled | "West,m5"  | false
+  crossed    | "east,m5"  | false
+  unknown    | "north,r6" | false
+}
+
+// The period is the hours 2 and 3.
+table Term | start: Int | end: Int | is_in_force: Bool {
+  ending   | 0          | 3        | true
+  starting | 3          | 9        | true
+  expired  | 0          | 2        | false
+  future   | 4          | 9        | false
+}
+
+type Fee = Int where 0 <= it <= 2
+
+test "any card in force with no priced row is reported, once and in name order" (
+  first_rows: [Family; 3],
+  more_rows: List<(Plan, Family)>,
+  bought: List<(Plan, Term, Fee)>,
+) with scenarios {
+  var rows = List<(Plan, Family)>()
+  for at, plan in reverse Plan.all { rows.push((plan, first_rows[at])) }
+  for row in more_rows.first_items(3) { _ = rows.push_unique(row) }
+
+  var commitments: List<Text> = [reservation]
+  for id, (plan, span, fee) in bought {
+    commitments.push("{id},ads,spend,{hour(span.start)},{hour(span.end)},{fee},,,,,,{plan.card}")
+  }
+
+  input = Input {
+    prices: ["west,m5,large,4,1", "east,c5,metal,96,20", "west,t2,free,1,0"],
+    rates: rows.map(((plan, family)) => "{plan.card},{family.cells},50"),
+    commitments,
+    usage: ["{hour(2)},web,west,m5,large,5", "{hour(3)},ads,west,m5,large,1"],
+    from: 2,
+    to: 4,
+  }
+
+  useless = Plan.all.filter(plan => {
+    bought.any(one => one.0 == plan and one.1.is_in_force)
+      and not rows.any(row => row.0 == plan and row.1.has_price)
+  })
+
+  on_a_machine(() => {
+    more_prices =
+      Family.all.filter(family => not family.has_price).map(family => "{family.cells},large,4,1")
+    all_priced = bill(Input { ..input, prices: input.prices + more_prices })
+    expect all_priced.stderr == ""
+    expect bill(input) == CommandResult {
+      stdout: all_priced.stdout,
+      stderr: warnings(useless.map(plan => "no row of rate card {plan.card} has a price")),
+    }
+  })
+}
