@@ -103,6 +103,12 @@ with `--csv`. It changes nothing in the report, and the exit code is still 0.
 An export may have stopped early, and the fees for those hours are billed as waste. A row with
 quantity 0 is a row, so add one for an hour in which nothing ran.
 
+    discounts: no row of rate card three-year has a price
+
+The card can cover nothing, perhaps because it says `West` where the prices say `west`. There's a line
+for each such card that a commitment in force during the period names, in name order. A price for any
+size of a row's family and region counts.
+
 ## Who gets each discount
 Each hour is settled by itself, in this order:
 

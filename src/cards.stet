@@ -58,6 +58,27 @@ internal fn RateCards.deepest_discount(self, number: Size) -> Percent {
   @rows[number].values().max() else panic("a card begins with its first row")
 }
 
+// Returns the names of the cards with these numbers that have no row with a price, in order.
+internal fn RateCards.unpriced_among(self, numbers: Set<Size>, prices: PriceList) -> List<Text> {
+  claim every name: Text {
+    result.has(name)
+      == (@find(name) is some(number) and numbers.has(number) and @is_unpriced(name, prices))
+  }
+
+  @names.sorted_names().filter(name => {
+    @find(name) is some(number)
+      and numbers.has(number)
+      and @rows[number].all((family, _) => prices.find_family(family) is none)
+  })
+}
+
+// True if the card has no discount for any region and family on the price list.
+internal spec fn RateCards.is_unpriced(self, card: Text, prices: PriceList) -> Bool {
+  every family: (Text, Text) {
+    @discount(card, family) is none or prices.find_family(family) is none
+  }
+}
+
 // Returns every card, at its number. Rows with no price get no discount, since no usage has them.
 internal fn RateCards.by_number(self, prices: PriceList) -> List<Card> {
   claim result.size == @rows.size and every number, card in result {

@@ -271,6 +271,27 @@ fn add(total: Nanos, more: Nanos) -> Nanos fails Problem {
   total.checked_add(more) else fail :too_large
 }
 
+// Returns the cards that a commitment in force names, but that can cover nothing, in name order.
+internal fn Ledger.unpriced_cards(self) -> List<Text> {
+  claim every name: Text {
+    result.has(name)
+      == (@cards.find(name) is some(number)
+        and @holdings.any(holding => holding.reach == :card(number))
+        and @cards.is_unpriced(name, @prices))
+  }
+
+  var in_force = Set<Size>()
+  for at, holding in @holdings {
+    invariant every number: Size {
+      in_force.has(number) == @holdings[..at].any(done => done.reach == :card(number))
+    }
+
+    if holding.reach is :card(number) { _ = in_force.add(number) }
+  }
+
+  @cards.unpriced_among(in_force, @prices)
+}
+
 // Applies the commitments to the usage, an hour at a time. Teams are listed by name.
 pub fn Ledger.statement(self) -> Statement {
   spec books = @books()

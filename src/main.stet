@@ -50,6 +50,8 @@ fn read_ledger(options: Options, edit warnings: List<Warning>) -> Ledger {
     optional: ["rate_card"],
   )
 
+  for name in ledger.unpriced_cards() { warnings.push(:unpriced_card(name)) }
+
   // The ledger can't say which hours had rows, since it keeps none that cost nothing.
   var hours_seen = Set<Int>(), left_out = 0
   for_each_row(options.usage.path(), (row: UsageRow) => {

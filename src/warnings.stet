@@ -1,7 +1,10 @@
 // What the command says about input that it accepts, but that may make the bill wrong.
 import ./calendar { MissingHours }
 
-pub type Warning = rows_outside_period(count: Int) | hours_without_rows(MissingHours)
+pub type Warning =
+  | rows_outside_period(count: Int)
+  | hours_without_rows(MissingHours)
+  | unpriced_card(name: Text)
 
 pub Warning is Shown {
   fn text(self) -> Text {
@@ -9,6 +12,7 @@ pub Warning is Shown {
       :rows_outside_period(count) => "usage rows outside the period, and not billed: {count}"
       :hours_without_rows(hours) =>
         "hours with no usage rows: {hours.count}, the first {hours.first}"
+      :unpriced_card(name) => "no row of rate card {name} has a price"
     }
   }
 }
