@@ -37,6 +37,10 @@ fn bill(input: Input, options: Str = "--csv") -> CommandResult {
   run_command("{files} --from {hour(input.from)} --to {hour(input.to)} {options}")
 }
 
+fn bill_first_hour() -> CommandResult {
+  run_command("{files} --from {hour(0)} --to {hour(1)} --csv")
+}
+
 fn on_a_machine(scene: fn()) { scenarios.run(main.main, autostart: false, scene) }
 
 fn charges(rows: [Text]) -> Text {
@@ -192,6 +196,18 @@ test "any card in force with no priced row is reported, once and in name order" 
     expect bill(input) == CommandResult {
       stdout: all_priced.stdout,
       stderr: warnings(useless.map(plan => "no row of rate card {plan.card} has a price")),
+    }
+  })
+}
+
+test "two ditto marks are still read as one quoted cell, but get a warning" with scenarios {
+  rows = [`1,batch`, `2,"`, `4,"`].map(rest => "{hour(0)},web,west,m5,large,{rest}")
+  on_a_machine(() => {
+    write_files(Input {})
+    write_file("usage.csv", with_header("hour,team,region,family,size,quantity,note", rows))
+    expect bill_first_hour() == CommandResult {
+      stdout: charges(["web,3.00,3.00,0.00,0.00,0.00,3.00,0.00"]),
+      stderr: warnings(["usage.csv:3: rows that span lines, starting with this one: 1"]),
     }
   })
 }
