@@ -211,3 +211,62 @@ test "two ditto marks are still read as one quoted cell, but get a warning" with
     }
   })
 }
+
+// A row's last cell, which is ignored, and whatever follows it up to the next row.
+table Note    | text: Str         | spans_lines: Bool {
+  plain       | "batch"           | false
+  quoted      | "\"a,\"\"b\"\"\"" | false
+  then_blanks | "batch\n\n"       | false
+  two_lines   | "\"a\nb\""        | true
+  gap_inside  | "\"\n\n\"\"\n\""  | true
+  padded      | " \"a\nb\" \n"    | true
+}
+
+// Each file's header and two rows.
+const noted_files: List<(Text, List<Text>)> = [
+  (
+    "prices.csv",
+    ["region,family,size,units,hourly_price", "west,m5,large,4,1", "west,c5,large,4,1"],
+  ),
+  ("rates.csv", ["rate_card,region,family,discount_percent", "wide,west,m5,50", "wide,west,c5,20"]),
+  ("commitments.csv", [commitments_header, reservation, "plan,ads,spend,{term},3,,,,,,wide"]),
+  (
+    "usage.csv",
+    [
+      "hour,team,region,family,size,quantity",
+      "2026-12-01T00:00:00Z,web,west,m5,large,3",
+      "2026-12-01T00:00:00Z,ads,west,c5,large,9",
+    ],
+  ),
+]
+
+test "any file with rows that span lines is reported once, with the first and the count" (
+  notes: [[Note; 3]; 4],
+  has_crlf: Bool,
+  starts_blank: Bool,
+  ends_with_newline: Bool,
+) with scenarios {
+  on_a_machine(() => {
+    for (name, rows) in noted_files { write_file(name, rows.join("\n")) }
+    without_notes = bill_first_hour()
+    expect without_notes.stderr == ""
+
+    var expected = List<Text>()
+    for file, (name, rows) in noted_files {
+      var text: Text = if starts_blank { "\n" } else { "" }, starts = List<Int>()
+      for at, note in notes[file] {
+        if note.spans_lines { starts.push(text.count("\n") + 1) }
+        text.add("{rows[at]},{note.text}\n")
+      }
+
+      if not ends_with_newline { _ = text.pop() }
+      write_file(name, text.replace("\n", if has_crlf { "\r\n" } else { "\n" }))
+      if starts.first() is some(line) {
+        expected.push("{name}:{line}: rows that span lines, starting with this one: {starts.size}")
+      }
+    }
+
+    expect bill_first_hour()
+      == CommandResult { stdout: without_notes.stdout, stderr: warnings(expected) }
+  })
+}
