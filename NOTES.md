@@ -70,3 +70,8 @@
   with no price, a commitment with a cell that belongs to the other kind, a spend commitment with
   both a discount and a card or with neither, and a header that repeats a column that's read.
 - With `--csv`, a team name that a spreadsheet would run or turn into a number gets a leading `'`.
+- A card with no priced row gets its warning even if the commitment's fee is 0. A price of 0 is a
+  price. Cards' names are in the order of their bytes, so capitals come first.
+- A row that spans lines counts even if its hour is outside the period. Blank lines between rows
+  don't. A file that's given for two options, spelled the same, gets one warning.
+- A line break in a name is written as `\x0a` in a warning. A run that's refused gives no warnings.

@@ -109,6 +109,15 @@ The card can cover nothing, perhaps because it says `West` where the prices say 
 for each such card that a commitment in force during the period names, in name order. A price for any
 size of a row's family and region counts.
 
+    discounts: usage.csv:3: rows that span lines, starting with this one: 1
+
+In CSV a quoted cell may span lines, so two ditto marks (`"`) in a column swallow the rows between
+them, up to and including the second mark's. There's a line for each file in which any row spans
+lines, even the header. It gives the line where the first begins, and how many there are.
+
+**The warnings can't notice** an hour that's partly missing, doubled rows, a file cut off inside its
+last number, a misspelled team, or one misspelled row on an otherwise good card.
+
 ## Who gets each discount
 Each hour is settled by itself, in this order:
 

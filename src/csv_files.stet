@@ -1,6 +1,7 @@
 // Reads a CSV file a row at a time, and says where a bad row is.
 import csv
 import io
+import ./warnings { Warning }
 
 pub data BadLine { file: Text, line: Int, message: Text }
 
@@ -9,9 +10,11 @@ pub BadLine is Shown {
 }
 
 // Calls `handle` with each row. If that fails, the failure is reported at the row's line. The file
-// may lack the columns in `optional`.
+// may lack the columns in `optional`. Rows that span lines get a warning, since two stray quotes
+// make one cell of all the rows between them.
 pub fn for_each_row<Row: csv.Csv + Owned, E: Shown>(
   path: Path,
+  edit warnings: List<Warning>,
   handle: fn(Row) fails E,
   optional: [Str] = [],
 ) {
@@ -21,7 +24,10 @@ pub fn for_each_row<Row: csv.Csv + Owned, E: Shown>(
     header_rules: csv.HeaderRules { duplicate_names: :first },
   })
 
+  var line_number = 0, spanning_rows = 0, first_spanning_line = 0
   io.reader(path).each_line(line => {
+    line_number += 1
+    starts_row = not reader.is_mid_row()
     match reader.add_line(line) {
       :need_input => {}
       :invalid(kind) => fail bad_line(path, reader.error_line(), "{kind.message()}")
@@ -34,6 +40,11 @@ pub fn for_each_row<Row: csv.Csv + Owned, E: Shown>(
 
         handle(row) catch e { fail bad_line(path, reader.line, "{e}") }
       }
+    }
+
+    if starts_row and reader.is_mid_row() {
+      if spanning_rows == 0 { first_spanning_line = line_number }
+      spanning_rows += 1
     }
   })
 
@@ -50,6 +61,11 @@ pub fn for_each_row<Row: csv.Csv + Owned, E: Shown>(
     if count > 1 {
       fail bad_line(path, 1, "the header has more than one column called {column}")
     }
+  }
+
+  // One file may be given for two options, if it has the columns of both.
+  if spanning_rows > 0 {
+    _ = warnings.push_unique(:rows_span_lines("{path}", first_spanning_line, spanning_rows))
   }
 }
 

@@ -270,3 +270,36 @@ test "any file with rows that span lines is reported once, with the first and th
       == CommandResult { stdout: without_notes.stdout, stderr: warnings(expected) }
   })
 }
+
+test "a file that's given for two options gets one warning" with scenarios {
+  header = "region,family,size,units,hourly_price,rate_card,discount_percent,note"
+  on_a_machine(() => {
+    write_files(Input { usage: ["{hour(0)},web,west,m5,large,1"] })
+    write_file("both.csv", with_header(header, ["west,m5,large,4,1,wide,50,\"a\nb\""]))
+    options = files.replace("prices.csv", "both.csv").replace("rates.csv", "both.csv")
+    expect run_command("{options} --from {hour(0)} --to {hour(1)}").stderr
+      == warnings(["both.csv:2: rows that span lines, starting with this one: 1"])
+  })
+}
+
+test "every kind of warning may come at once, and each is one line" with scenarios {
+  input = Input {
+    rates: ["\"a\nb\",West,m5,50"],
+    commitments: ["plan,web,spend,{term},1,,,,,,\"a\nb\""],
+    usage: ["{hour(1)},\"w\neb\",west,m5,large,1"],
+  }
+
+  on_a_machine(() => {
+    expect bill(input) == CommandResult {
+      stdout: charges(["web,0.00,0.00,0.00,0.00,1.00,1.00,0.00"]),
+      stderr: warnings([
+        "rates.csv:2: rows that span lines, starting with this one: 1",
+        "commitments.csv:2: rows that span lines, starting with this one: 1",
+        `no row of rate card a\x0ab has a price`,
+        "usage.csv:2: rows that span lines, starting with this one: 1",
+        "usage rows outside the period, and not billed: 1",
+        "hours with no usage rows: 1, the first 2026-12-01T00:00:00Z",
+      ]),
+    }
+  })
+}

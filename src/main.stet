@@ -30,17 +30,18 @@ Options is cli.Cli {
 
 fn read_ledger(options: Options, edit warnings: List<Warning>) -> Ledger {
   var prices = PriceList.new()
-  for_each_row(options.prices.path(), (row: PriceRow) => prices.add(row.price()))
+  for_each_row(options.prices.path(), edit warnings, (row: PriceRow) => prices.add(row.price()))
 
   var cards = RateCards.new()
   if options.rates is some(file) {
-    for_each_row(file.path(), (row: RateRow) => cards.add(row.rate()))
+    for_each_row(file.path(), edit warnings, (row: RateRow) => cards.add(row.rate()))
   }
 
   period = Period { start: options.from, end: options.to }
   var ledger = Ledger.new(period, prices, cards)
   for_each_row(
     options.commitments.path(),
+    edit warnings,
     (row: CommitmentRow) => {
       match row.purchase() {
         :plain(commitment) => ledger.add_commitment(commitment)
@@ -54,7 +55,7 @@ fn read_ledger(options: Options, edit warnings: List<Warning>) -> Ledger {
 
   // The ledger can't say which hours had rows, since it keeps none that cost nothing.
   var hours_seen = Set<Int>(), left_out = 0
-  for_each_row(options.usage.path(), (row: UsageRow) => {
+  for_each_row(options.usage.path(), edit warnings, (row: UsageRow) => {
     _ = hours_seen.add(row.hour.number)
     if period.has(row.hour) { ledger.add_usage(row.usage()) } else { left_out += 1 }
   })

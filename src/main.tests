@@ -88,7 +88,10 @@ test "columns may be reordered, padded or extra, in a spreadsheet's own encoding
       "\u{feff}hourly_price, note, size, family, region, units\r\n",
       "1, , large, m5, west, 4\r\n2,\"a,\r\nb\",xlarge,m5,west,8\r\n\r\n.8,,large,c5,east,4",
     ]))
-    expect bill() == expected
+    expect bill() == CommandResult {
+      ..expected,
+      stderr: "discounts: prices:3: rows that span lines, starting with this one: 1\n",
+    }
   })
 }
 
