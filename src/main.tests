@@ -289,6 +289,21 @@ test "a bad rate is named, and nothing is billed" with scenarios {
   })
 }
 
+table BadCommitment | kind: Str     | end: Str | rest: Str          | message: Str {
+  no_discount       | "spend"       | "2027"   | ",,,,,"            | "a spend commitment needs either a discount_percent or a rate_card, and no region, family, size or count"
+  no_count          | "reservation" | "2027"   | "west,m5,large,,," | "a reservation needs a region, family, size and count, and no discount_percent or rate_card"
+  no_hours          | "spend"       | "2026"   | ",,,,25,"          | "end must be after start"
+}
+
+test "a bad commitment is named, with the reason" with scenarios {
+  bad = each(BadCommitment.all)
+  row = "bad,web,{bad.kind},2026-01-01T00:00:00Z,{bad.end}-01-01T00:00:00Z,3,{bad.rest}"
+  with_card_example(() => {
+    write_file("commitments", concat([card_commitments_csv, row]))
+    expect bill_with_rates() == refused("commitments:3: {bad.message}")
+  })
+}
+
 test "a commitment with a card needs --rates, unless it isn't in force" with scenarios {
   with_card_example(() => {
     expect bill() == refused("commitments:2: there's no rate card called three-year")
