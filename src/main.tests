@@ -304,6 +304,52 @@ test "a bad commitment is named, with the reason" with scenarios {
   })
 }
 
+// True if the message is one line, with a file, a line number and a reason in plain words. A
+// failure with no wording of its own would show as its name and fields, as in `no_card(x)`.
+fn says_why(message: Str) -> Bool {
+  ["discounts", _, line, ..] = message.split(':').list() else return false
+  reason = message.cut_text(":{line}: ").1 else return false
+  (prose, _) = reason.cut('(')
+  line.to_int() is not none
+    and message.count("\n") == 1
+    and prose.words().count() >= 3
+    and not prose.contains("\{")
+}
+
+// These are malformed, out of range, too large, of the wrong kind, or another row's key.
+const odd_cells: List<Text> = [
+  "", "x", "\"", "1,2", "-1", "0", "1.5", "100", "9000000000", "large", "flat", "reservation",
+  "spend", "three-year", "2026-01-01T00:00:00Z",
+]
+
+test "whatever is in a cell, a refusal says in words what's wrong" with scenarios {
+  term = "2026-01-01T00:00:00Z,2027-01-01T00:00:00Z"
+  commitments = concat([
+    card_commitments_csv,
+    "flat,ads,spend,{term},3,,,,,25,\nm5,web,reservation,{term},1,west,m5,large,2,,\n",
+  ])
+
+  rates = concat([rates_csv, "other,west,m5,30\n"])
+  (name, text) = each(
+    ("prices", prices_csv.utf8_lossy()),
+    ("rates", rates.utf8_lossy()),
+    ("commitments", commitments.utf8_lossy()),
+    ("usage", usage_csv.utf8_lossy()),
+  )
+
+  rows = text.lines().map(line => line.split(',').list())
+  (row, column) = (each(0..rows.size), each(0..rows[0].size))
+  with_card_example(() => {
+    for cell in odd_cells {
+      var changed = copy rows
+      changed[row][column] = cell
+      write_file(name, changed.map(cells => cells.join(",")).join("\n"))
+      result = bill_with_rates()
+      if result.exit_code != 0 { expect result.exit_code == 1 and says_why(result.stderr) }
+    }
+  })
+}
+
 test "a commitment with a card needs --rates, unless it isn't in force" with scenarios {
   with_card_example(() => {
     expect bill() == refused("commitments:2: there's no rate card called three-year")
