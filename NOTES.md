@@ -24,6 +24,7 @@
 11. Without a premium, every report is as it was before there were premiums.
 12. No option that I give is dropped in favor of another.
 13. A warning changes nothing in the report.
+14. Every refusal says in words what's wrong.
 
 ## Other rules
 - A team's own spend commitment goes before another team's spare reservation, even where that raises

@@ -51,6 +51,10 @@ pub table Mistake | message: Str {
   bad_spend       | "a spend commitment needs either a discount_percent or a rate_card, and no region, family, size or count"
 }
 
+pub Mistake is Shown {
+  fn text(self) -> Text { @message }
+}
+
 pub fn PriceRow.price(self) -> Price {
   machine = Machine { region: @region, family: @family, size: @size }
   Price { machine, units: @units, hourly_price: @hourly_price }
