@@ -1,11 +1,7 @@
 # Notes
 
 ## Open questions
-- **Should a premium stop at list price?** The ticket puts it on top of whatever a borrower pays, but
-  rule 6 says that no team pays more than list price, so for now it stops there. Usage that lists at
-  1.00 and borrows for 0.95 pays 1.00 with `--premium 10`, not 1.045, and its lender earns 0.05. Like
-  the fee, it's held to list price for each commitment that the usage takes from, in each hour. So
-  what a borrower saves elsewhere doesn't make room for it.
+None.
 
 ## Rules that must always hold
 1. No usage is discounted twice.

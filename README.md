@@ -16,7 +16,9 @@ Build it with `stet build`, and bill the two hours in example/:
 
 A team's `cost` is what it pays for usage at list price (`on_demand`), under its `own` commitments
 and under `borrowed` ones, plus the fees that it `wasted`. `borrowed_savings` is how far below list
-price the borrowed usage was. `--csv` prints the teams' rows for a spreadsheet.
+price the borrowed usage was. The row of totals adds up the rounded figures, so it can be out by up
+to a cent for each team, though its `cost` is always the whole bill. `--csv` prints the teams' rows
+for a spreadsheet.
 
 The period includes `--from` and excludes `--to`. Usage outside it is left out, and counted on
 standard error. The exit code is 1 for a bad row, which is named by file and line, 2 for a wrong
@@ -60,7 +62,7 @@ commitments. It's from 0 to 100, with up to nine decimal places. Here's the firs
 ads borrowed from data for 1.50 and from web for 1.20, and pays each 10% more. The premium is part of
 `borrowed`, and comes out of `borrowed_savings`. A team's `cost` is its four parts less its
 `premium_earned`, and may be below zero, as in -0.60. The whole bill and who gets each discount don't
-change. Nor does `wasted`, though the odd cents of rounding may fall differently.
+change. Nor does `wasted`, though rounding may move any team's printed figures by a cent.
 
 **A premium stops at list price,** for each commitment, family and region in each hour. What ads
 borrows from each of those teams lists at 2.00. So with `--premium 50` it pays web 1.80, but data 2.00
@@ -206,7 +208,7 @@ any premium, is only tested.
   the part of them that usage paid.
 - A team's `list_cost` and `borrowed_savings` are right to the nearest cent, and its other figures are
   less than a cent from their unrounded amounts. The totals add up those rounded figures, so any but
-  `cost` may be several cents out.
+  `cost` can be out by up to a cent for each team.
 - Apart from that part of a cent, no team is charged more waste than its own fees, or more in all
   than those fees and its usage at list price.
 
@@ -221,9 +223,17 @@ any premium, is only tested.
   with its premium. So usage that borrows nothing pays none.
 - A team earns nothing unless it lent a commitment that has a fee. At 0, no team pays or earns any.
 
+**Warnings** (`Period.hours_missing_from` and `Ledger.unpriced_cards`)
+- Given the hours that have rows, the count of the period's other hours is exact, and so is the first.
+  Collecting those hours from the file is only tested.
+- A card is listed just when a commitment in force names it, and none of its rows is for a family
+  and region that the price list knows. That it knows only those with a price is only tested, and so
+  is listing each card once, in order.
+
 **Only tested**
-- The command: reading the CSV files, leaving out usage that's outside the period, and the printed
-  report.
+- The command: refusing a repeated option, reading the CSV files, leaving out usage that's outside
+  the period, and the printed report.
+- Finding rows that span lines, printing the warnings, and that they change nothing in the report.
 - The totals of the teams' figures, in the report and in the library.
 - That valid input is accepted, that a repeated commitment id is refused, what a card counts for in the
   size limit, and the reason that's given for a refusal.
