@@ -1,53 +1,11 @@
-// Bills that may be wrong, and get a warning, run through the real main on a simulated machine.
+// Tests of the command's warnings, about bills that may be wrong.
 import server/scenarios { CommandResult, run_command, write_file }
-import ./main
-
-// The rows of each input file, and which hours of 1 December to bill.
-data Input {
-  prices: List<Text> = ["west,m5,large,4,1", "west,c5,large,4,1", "west,t2,free,1,0"],
-  rates: List<Text> = [],
-  commitments: List<Text> = [],
-  usage: List<Text> = [],
-  from: Int = 0,
-  to: Int = 1,
+import ./harness {
+  Input, bill, charges, commitments_header, expect_bill, files, hour, messages, prices_header,
+  rates_header, term, usage_header, with_header, with_input, write_files,
 }
 
-const commitments_header =
-  "id,team,kind,start,end,hourly_fee,region,family,size,count,discount_percent,rate_card"
-
-const term = "2026-12-01T00:00:00Z,2026-12-02T00:00:00Z"
 const reservation = "web-m5,web,reservation,{term},1.2,west,m5,large,2,,"
-
-fn hour(number: Int) -> Text { "2026-12-01T{number.zero_pad(2)}:00:00Z" }
-
-fn with_header(header: Str, rows: [Text]) -> Text { "{header}\n{rows.join("\n")}\n" }
-
-fn write_files(input: Input) {
-  write_file("prices.csv", with_header("region,family,size,units,hourly_price", input.prices))
-  write_file("rates.csv", with_header("rate_card,region,family,discount_percent", input.rates))
-  write_file("commitments.csv", with_header(commitments_header, input.commitments))
-  write_file("usage.csv", with_header("hour,team,region,family,size,quantity", input.usage))
-}
-
-const files =
-  "--prices prices.csv --rates rates.csv --commitments commitments.csv --usage usage.csv"
-
-fn bill(input: Input, options: Str = "--csv") -> CommandResult {
-  write_files(input)
-  run_command("{files} --from {hour(input.from)} --to {hour(input.to)} {options}")
-}
-
-fn bill_first_hour() -> CommandResult {
-  run_command("{files} --from {hour(0)} --to {hour(1)} --csv")
-}
-
-fn on_a_machine(scene: fn()) { scenarios.run(main.main, autostart: false, scene) }
-
-fn charges(rows: [Text]) -> Text {
-  with_header("team,list_cost,on_demand,own,borrowed,wasted,cost,borrowed_savings", rows)
-}
-
-fn warnings(lines: [Text]) -> Text { lines.map(line => "discounts: {line}\n").join("") }
 
 test "hours with no usage rows are counted, and a quantity of 0 is a row" with scenarios {
   usage: List<Text> = [
@@ -57,15 +15,12 @@ test "hours with no usage rows are counted, and a quantity of 0 is a row" with s
     "{hour(5)},web,west,m5,large,9",
   ]
 
-  on_a_machine(() => {
-    expect bill(Input { commitments: [reservation], usage, to: 5 }) == CommandResult {
-      stdout: charges(["web,3.00,0.00,1.80,0.00,4.20,6.00,0.00"]),
-      stderr: warnings([
-        "usage rows outside the period, and not billed: 1",
-        "hours with no usage rows: 2, the first 2026-12-01T02:00:00Z",
-      ]),
-    }
-  })
+  expected = charges(["web,3.00,0.00,1.80,0.00,4.20,6.00,0.00"], warnings: [
+    "usage rows outside the period, and not billed: 1",
+    "hours with no usage rows: 2, the first 2026-12-01T02:00:00Z",
+  ])
+
+  expect_bill(Input { commitments: [reservation], usage }, expected, hours: 5)
 }
 
 type EarlyHour = Int where 0 <= it < 6
@@ -85,7 +40,7 @@ test "any hours without a row are reported, and billed as if nothing ran" (
 ) with scenarios {
   (from, to) = (min(first, last), max(first, last) + 1)
   usage = rows.map(((at, run)) => "{hour(at)},{cells_of(run)}")
-  input = Input { commitments: [reservation], usage, from, to }
+  input = Input { commitments: [reservation], usage }
 
   var missing = List<Int>()
   for at in from..to {
@@ -98,18 +53,19 @@ test "any hours without a row are reported, and billed as if nothing ran" (
     expected.push("usage rows outside the period, and not billed: {outside}")
   }
 
-  options = each("", "--csv")
-  on_a_machine(() => {
-    zeros = missing.map(at => "{hour(at)},{cells_of(:zero)}")
-    complete = bill(Input { ..input, usage: usage + zeros }, options)
-    expect complete.stderr == warnings(expected)
+  options = each("--rates rates.csv", "--rates rates.csv --csv")
+  zeros = missing.map(at => "{hour(at)},{cells_of(:zero)}")
+  with_input(Input { ..input, usage: usage + zeros }, () => {
+    complete = bill(options, from, to)
+    expect complete.stderr == messages(expected)
 
     if missing.first() is some(at) {
       expected.push("hours with no usage rows: {missing.size}, the first {hour(at)}")
     }
 
-    expect bill(input, options)
-      == CommandResult { stdout: complete.stdout, stderr: warnings(expected) }
+    write_files(input)
+    expect bill(options, from, to)
+      == CommandResult { stdout: complete.stdout, stderr: messages(expected) }
   })
 }
 
@@ -123,15 +79,12 @@ test "a card with no priced row is named, and one with a priced row at 0% isn't"
     usage: ["{hour(0)},web,west,m5,large,100", "{hour(0)},ads,west,c5,large,10"],
   }
 
-  on_a_machine(() => {
-    expect bill(input) == CommandResult {
-      stdout: charges([
-        "ads,10.00,0.00,10.00,0.00,0.00,10.00,0.00",
-        "web,100.00,100.00,0.00,0.00,50.00,150.00,0.00",
-      ]),
-      stderr: warnings(["no row of rate card three-year has a price"]),
-    }
-  })
+  expected = charges(
+    ["ads,10.00,0.00,10.00,0.00,0.00,10.00,0.00", "web,100.00,100.00,0.00,0.00,50.00,150.00,0.00"],
+    warnings: ["no row of rate card three-year has a price"],
+  )
+
+  expect_bill(input, expected)
 }
 
 // These are in name order.
@@ -179,8 +132,6 @@ test "any card in force with no priced row is reported, once and in name order" 
     rates: rows.map(((plan, family)) => "{plan.card},{family.cells},50"),
     commitments,
     usage: ["{hour(2)},web,west,m5,large,5", "{hour(3)},ads,west,m5,large,1"],
-    from: 2,
-    to: 4,
   }
 
   useless = Plan.all.filter(plan => {
@@ -188,27 +139,27 @@ test "any card in force with no priced row is reported, once and in name order" 
       and not rows.any(row => row.0 == plan and row.1.has_price)
   })
 
-  on_a_machine(() => {
-    more_prices =
-      Family.all.filter(family => not family.has_price).map(family => "{family.cells},large,4,1")
-    all_priced = bill(Input { ..input, prices: input.prices + more_prices })
+  more_prices =
+    Family.all.filter(family => not family.has_price).map(family => "{family.cells},large,4,1")
+  with_input(Input { ..input, prices: input.prices + more_prices }, () => {
+    all_priced = bill("--rates rates.csv --csv", from: 2, to: 4)
     expect all_priced.stderr == ""
-    expect bill(input) == CommandResult {
+    write_files(input)
+    expect bill("--rates rates.csv --csv", from: 2, to: 4) == CommandResult {
       stdout: all_priced.stdout,
-      stderr: warnings(useless.map(plan => "no row of rate card {plan.card} has a price")),
+      stderr: messages(useless.map(plan => "no row of rate card {plan.card} has a price")),
     }
   })
 }
 
 test "two ditto marks are still read as one quoted cell, but get a warning" with scenarios {
   rows = [`1,batch`, `2,"`, `4,"`].map(rest => "{hour(0)},web,west,m5,large,{rest}")
-  on_a_machine(() => {
-    write_files(Input {})
-    write_file("usage.csv", with_header("hour,team,region,family,size,quantity,note", rows))
-    expect bill_first_hour() == CommandResult {
-      stdout: charges(["web,3.00,3.00,0.00,0.00,0.00,3.00,0.00"]),
-      stderr: warnings(["usage.csv:3: rows that span lines, starting with this one: 1"]),
-    }
+  with_input(Input {}, () => {
+    write_file("usage.csv", with_header("{usage_header},note", rows))
+    expect bill("--rates rates.csv --csv", to: 1)
+      == charges(["web,3.00,3.00,0.00,0.00,0.00,3.00,0.00"], warnings: [
+        "usage.csv:3: rows that span lines, starting with this one: 1",
+      ])
   })
 }
 
@@ -224,16 +175,13 @@ table Note    | text: Str         | spans_lines: Bool {
 
 // Each file's header and two rows.
 const noted_files: List<(Text, List<Text>)> = [
-  (
-    "prices.csv",
-    ["region,family,size,units,hourly_price", "west,m5,large,4,1", "west,c5,large,4,1"],
-  ),
-  ("rates.csv", ["rate_card,region,family,discount_percent", "wide,west,m5,50", "wide,west,c5,20"]),
+  ("prices.csv", [prices_header, "west,m5,large,4,1", "west,c5,large,4,1"]),
+  ("rates.csv", [rates_header, "wide,west,m5,50", "wide,west,c5,20"]),
   ("commitments.csv", [commitments_header, reservation, "plan,ads,spend,{term},3,,,,,,wide"]),
   (
     "usage.csv",
     [
-      "hour,team,region,family,size,quantity",
+      usage_header,
       "2026-12-01T00:00:00Z,web,west,m5,large,3",
       "2026-12-01T00:00:00Z,ads,west,c5,large,9",
     ],
@@ -246,9 +194,9 @@ test "any file with rows that span lines is reported once, with the first and th
   starts_blank: Bool,
   ends_with_newline: Bool,
 ) with scenarios {
-  on_a_machine(() => {
+  with_input(Input {}, () => {
     for (name, rows) in noted_files { write_file(name, rows.join("\n")) }
-    without_notes = bill_first_hour()
+    without_notes = bill("--rates rates.csv --csv", to: 1)
     expect without_notes.stderr == ""
 
     var expected = List<Text>()
@@ -266,19 +214,18 @@ test "any file with rows that span lines is reported once, with the first and th
       }
     }
 
-    expect bill_first_hour()
-      == CommandResult { stdout: without_notes.stdout, stderr: warnings(expected) }
+    expect bill("--rates rates.csv --csv", to: 1)
+      == CommandResult { stdout: without_notes.stdout, stderr: messages(expected) }
   })
 }
 
 test "a file that's given for two options gets one warning" with scenarios {
-  header = "region,family,size,units,hourly_price,rate_card,discount_percent,note"
-  on_a_machine(() => {
-    write_files(Input { usage: ["{hour(0)},web,west,m5,large,1"] })
+  header = "{prices_header},rate_card,discount_percent,note"
+  with_input(Input { usage: ["{hour(0)},web,west,m5,large,1"] }, () => {
     write_file("both.csv", with_header(header, ["west,m5,large,4,1,wide,50,\"a\nb\""]))
-    options = files.replace("prices.csv", "both.csv").replace("rates.csv", "both.csv")
+    options = files.replace("prices.csv", "both.csv") + " --rates both.csv"
     expect run_command("{options} --from {hour(0)} --to {hour(1)}").stderr
-      == warnings(["both.csv:2: rows that span lines, starting with this one: 1"])
+      == messages(["both.csv:2: rows that span lines, starting with this one: 1"])
   })
 }
 
@@ -289,17 +236,14 @@ test "every kind of warning may come at once, and each is one line" with scenari
     usage: ["{hour(1)},\"w\neb\",west,m5,large,1"],
   }
 
-  on_a_machine(() => {
-    expect bill(input) == CommandResult {
-      stdout: charges(["web,0.00,0.00,0.00,0.00,1.00,1.00,0.00"]),
-      stderr: warnings([
-        "rates.csv:2: rows that span lines, starting with this one: 1",
-        "commitments.csv:2: rows that span lines, starting with this one: 1",
-        `no row of rate card a\x0ab has a price`,
-        "usage.csv:2: rows that span lines, starting with this one: 1",
-        "usage rows outside the period, and not billed: 1",
-        "hours with no usage rows: 1, the first 2026-12-01T00:00:00Z",
-      ]),
-    }
-  })
+  expected = charges(["web,0.00,0.00,0.00,0.00,1.00,1.00,0.00"], warnings: [
+    "rates.csv:2: rows that span lines, starting with this one: 1",
+    "commitments.csv:2: rows that span lines, starting with this one: 1",
+    `no row of rate card a\x0ab has a price`,
+    "usage.csv:2: rows that span lines, starting with this one: 1",
+    "usage rows outside the period, and not billed: 1",
+    "hours with no usage rows: 1, the first 2026-12-01T00:00:00Z",
+  ])
+
+  expect_bill(input, expected)
 }
