@@ -1,8 +1,27 @@
 // Tests of the command with rate cards.
-import server/scenarios
-import ./harness { Input, charges, expect_bill, hour, refused }
+import server/scenarios { CommandResult, write_file }
+import ./harness {
+  Input, bill, card_commitments_csv, charges, commitments_csv, expect_bill, hour, rates_csv,
+  refused, with_card_example, with_example,
+}
 
 const long_term = "2026-11-30T00:00:00Z,2027-01-01T00:00:00Z"
+
+// The first hour: web draws 3 of the fee of 5, and ads's m5 takes the rest ahead of data's c5. The
+// second: web draws 1, and the other 4 cover 5 of data's c5.
+test "the example with a card" with scenarios {
+  expected = """
+    team         list_cost  on_demand   own  borrowed  wasted   cost  borrowed_savings
+    ads               4.00       0.00  0.00      2.00    0.00   2.00              2.00
+    data             10.00       5.00  0.00      4.00    0.00   9.00              1.00
+    web               8.00       0.00  4.00      0.00    0.00   4.00              0.00
+    (all teams)      22.00       5.00  4.00      6.00    0.00  15.00              3.00
+
+    """
+  with_card_example(() => {
+    expect bill("--rates rates.csv") == CommandResult { stdout: expected }
+  })
+}
 
 test "a fee goes to the deepest discount first, and never to usage that its card leaves out"
     with scenarios {
@@ -137,4 +156,58 @@ test "a card's second row for a family is refused" with scenarios {
   }
 
   expect_bill(input, refused("rates.csv:5: wide already has a rate for m5 in west"))
+}
+
+test "cards that no commitment names change nothing" with scenarios {
+  with_example(() => {
+    write_file("rates.csv", rates_csv)
+    expect bill("--rates rates.csv") == bill()
+  })
+}
+
+test "a column that only looks like rate_card is still ignored" with scenarios {
+  column = each("Rate_Card", "rate card", "rate_cards")
+  with_example(() => {
+    expected = bill()
+    lines = commitments_csv.utf8_lossy().lines()
+    write_file("commitments.csv", "{lines[0]},{column}\n{lines[1]},x\n{lines[2]},x\n")
+    expect bill() == expected
+  })
+}
+
+test "rate_card may be missing from the commitments, but not repeated" with scenarios {
+  with_card_example(() => {
+    lines = card_commitments_csv.utf8_lossy().lines()
+    write_file("commitments.csv", "{lines[0]},rate_card\n{lines[1]},x\n")
+    expect bill("--rates rates.csv")
+      == refused("commitments.csv:1: the header has more than one column called rate_card")
+    write_file("rates.csv", "region,family,discount_percent\n")
+    expect bill("--rates rates.csv")
+      == refused("rates.csv:1: the header has no column called rate_card")
+  })
+}
+
+table BadRate | row: Str                | message: Str {
+  repeated    | "three-year,west,m5,50" | "three-year already has a rate for m5 in west"
+  free        | "other,west,m5,100"     | "discount_percent: must be at least 0 and less than 100"
+  negative    | "other,west,m5,-1"      | "discount_percent: must be at least 0 and less than 100"
+  no_name     | " ,west,m5,50"          | "rate_card: can't be blank"
+}
+
+test "a bad rate is named, and nothing is billed" with scenarios {
+  bad = each(BadRate.all)
+  with_card_example(() => {
+    write_file("rates.csv", concat([rates_csv, bad.row]))
+    expect bill("--rates rates.csv") == refused("rates.csv:4: {bad.message}")
+  })
+}
+
+test "a commitment with a card needs --rates, unless it isn't in force" with scenarios {
+  with_card_example(() => {
+    expect bill() == refused("commitments.csv:2: there's no rate card called three-year")
+    expect bill("--rates x") == refused("\"x\": no such file or folder", exit_code: 2)
+    write_file("commitments.csv", card_commitments_csv.replace("2029-01-01", "2026-12-01"))
+    expect bill().stdout.lines().last()
+      == "(all teams)      22.00      22.00  0.00      0.00    0.00  22.00              0.00"
+  })
 }

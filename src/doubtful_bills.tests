@@ -2,10 +2,31 @@
 import server/scenarios { CommandResult, run_command, write_file }
 import ./harness {
   Input, bill, charges, commitments_header, expect_bill, files, hour, messages, prices_header,
-  rates_header, term, usage_header, with_header, with_input, write_files,
+  rates_header, term, usage_header, with_example, with_header, with_input, write_files,
 }
 
 const reservation = "web-m5,web,reservation,{term},1.2,west,m5,large,2,,"
+
+test "usage outside the period is left out, and counted" with scenarios {
+  with_example(() => {
+    result = bill(to: 1)
+    expect result.exit_code == 0
+    expect result.stderr == "discounts: usage rows outside the period, and not billed: 2\n"
+    expect result.stdout.lines().last()
+      == "(all teams)      12.00       0.00  5.10      2.70    0.00  7.80              1.30"
+  })
+}
+
+test "two hours of usage, billed for all of December, get a warning" with scenarios {
+  with_example(() => {
+    result = run_command("{files} --from 2026-12-01T00:00:00Z --to 2027-01-01T00:00:00Z")
+    expect result.exit_code == 0
+    expect result.stdout.lines().last()
+      == "(all teams)      22.00       4.00  9.30      2.70  5791.20  5807.20              1.30"
+    expect result.stderr
+      == "discounts: hours with no usage rows: 742, the first 2026-12-01T02:00:00Z\n"
+  })
+}
 
 test "hours with no usage rows are counted, and a quantity of 0 is a row" with scenarios {
   usage: List<Text> = [

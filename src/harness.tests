@@ -47,6 +47,32 @@ pub fn with_input(input: Input, scene: fn()) {
   })
 }
 
+// The files of the examples in README.md.
+pub const prices_csv: [u8] = embed "../example/prices.csv"
+pub const commitments_csv: [u8] = embed "../example/commitments.csv"
+pub const usage_csv: [u8] = embed "../example/usage.csv"
+pub const rates_csv: [u8] = embed "../example/card/rates.csv"
+pub const card_commitments_csv: [u8] = embed "../example/card/commitments.csv"
+
+// Runs a test on a machine that has the files of the first example.
+pub fn with_example(scene: fn()) {
+  with_input(Input {}, () => {
+    write_file("prices.csv", prices_csv)
+    write_file("commitments.csv", commitments_csv)
+    write_file("usage.csv", usage_csv)
+    scene()
+  })
+}
+
+// Runs a test on a machine that has the files of the example with a card.
+pub fn with_card_example(scene: fn()) {
+  with_example(() => {
+    write_file("commitments.csv", card_commitments_csv)
+    write_file("rates.csv", rates_csv)
+    scene()
+  })
+}
+
 // Every run needs these options. A test adds --rates if it wants the cards read.
 pub const files = "--prices prices.csv --commitments commitments.csv --usage usage.csv"
 

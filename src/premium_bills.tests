@@ -1,6 +1,66 @@
 // Tests of the command with a premium.
-import server/scenarios
-import ./harness { Input, expect_bill, hour, premium_charges, term }
+import server/scenarios { CommandResult }
+import ./harness {
+  Input, bill, expect_bill, hour, premium_charges, refused, term, with_card_example, with_example,
+}
+
+test "the example with a premium" with scenarios {
+  expected = """
+    team         list_cost  on_demand   own  borrowed  wasted   cost  borrowed_savings  premium_earned
+    ads               4.00       0.00  0.00      2.97    0.00   2.97              1.03            0.00
+    data             10.00       4.00  4.50      0.00    0.00   8.35              0.00            0.15
+    web               8.00       0.00  4.80      0.00    3.60   8.28              0.00            0.12
+    (all teams)      22.00       4.00  9.30      2.97    3.60  19.60              1.03            0.27
+
+    """
+  with_example(() => {
+    expect bill("--premium 10") == CommandResult { stdout: expected }
+  })
+}
+
+test "a premium on a card" with scenarios {
+  expected = """
+    team,list_cost,on_demand,own,borrowed,wasted,cost,borrowed_savings,premium_earned
+    ads,4.00,0.00,0.00,2.40,0.00,2.40,1.60,0.00
+    data,10.00,5.00,0.00,4.80,0.00,9.80,0.20,0.00
+    web,8.00,0.00,4.00,0.00,0.00,2.80,0.00,1.20
+
+    """
+  with_card_example(() => {
+    expect bill("--rates rates.csv --premium 20 --csv") == CommandResult { stdout: expected }
+  })
+}
+
+test "a premium of 0 adds its column, and changes nothing else" with scenarios {
+  expected = """
+    team,list_cost,on_demand,own,borrowed,wasted,cost,borrowed_savings,premium_earned
+    ads,4.00,0.00,0.00,2.70,0.00,2.70,1.30,0.00
+    data,10.00,4.00,4.50,0.00,0.00,8.50,0.00,0.00
+    web,8.00,0.00,4.80,0.00,3.60,8.40,0.00,0.00
+
+    """
+  with_example(() => {
+    expect bill("--premium 0 --csv") == CommandResult { stdout: expected }
+  })
+}
+
+test "a premium is from 0 to 100, with up to nine decimal places" with scenarios {
+  out_of_range = "--premium: must be from 0 to 100 (see --help)"
+  malformed = "--premium has to be a number with at most 9 decimal places (see --help)"
+  with_example(() => {
+    for premium in ["0.000000001", "99.999999999", "100"] {
+      expect bill("--premium {premium}").exit_code == 0
+    }
+
+    for premium in ["100.5", "100.000000001", "-1"] {
+      expect bill("--premium {premium}") == refused(out_of_range, exit_code: 2)
+    }
+
+    for premium in ["0.0000000001", "10%", "ten"] {
+      expect bill("--premium {premium}") == refused(malformed, exit_code: 2)
+    }
+  })
+}
 
 test "a central buyer's cost may be below zero" with scenarios {
   input = Input {
