@@ -2,7 +2,7 @@
 import server/scenarios { CommandResult, write_file }
 import ./harness {
   Input, bill, card_commitments_csv, charges, commitments_csv, expect_bill, hour, rates_csv,
-  refused, with_card_example, with_example,
+  refused, term, with_card_example, with_example, with_input,
 }
 
 const long_term = "2026-11-30T00:00:00Z,2027-01-01T00:00:00Z"
@@ -156,6 +156,31 @@ test "a card's second row for a family is refused" with scenarios {
   }
 
   expect_bill(input, refused("rates.csv:5: wide already has a rate for m5 in west"))
+}
+
+test "a commitment that has expired needs no card, but keeps its id" with scenarios {
+  input = Input {
+    commitments: [
+      "plan,web,spend,2025-12-01T00:00:00Z,{hour(0)},3,,,,,,retired",
+      "plan,ads,spend,{term},3,,,,,25,",
+    ],
+    usage: ["{hour(0)},web,west,m5,large,1"],
+  }
+
+  with_input(input, () => {
+    expect bill(to: 1) == refused("commitments.csv:3: there's already a commitment called plan")
+  })
+}
+
+test "a row with no price can take a card's commitments past the size limit" with scenarios {
+  input = Input {
+    rates: ["steep,west,m5,10", "steep,north,r6,99"],
+    commitments: ["a,web,spend,{term},92000000,,,,,,steep", "b,ads,spend,{term},300000,,,,,,steep"],
+    usage: ["{hour(0)},web,west,m5,large,1"],
+  }
+
+  reason = "this takes a total past 9.2 billion, which is too large to count exactly"
+  expect_bill(input, refused("commitments.csv:3: {reason}"))
 }
 
 test "cards that no commitment names change nothing" with scenarios {

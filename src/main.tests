@@ -2,8 +2,8 @@
 // warnings each have a file of their own, which harness.tests names.
 import server/scenarios { CommandResult, run_command, write_file }
 import ./harness {
-  bill, card_commitments_csv, commitments_csv, prices_csv, rates_csv, refused, usage_csv,
-  usage_header, with_card_example, with_example,
+  Input, bill, card_commitments_csv, charges, commitments_csv, expect_bill, hour, prices_csv,
+  rates_csv, refused, term, usage_csv, usage_header, with_card_example, with_example, with_input,
 }
 
 // The first hour: web uses 6/8 of its reservation and lends ads the rest, while data uses half of
@@ -18,6 +18,53 @@ test "the example" with scenarios {
 
     """
   with_example(() => { expect bill() == CommandResult { stdout: expected } })
+}
+
+test "a borrower pays a cheap commitment's fee, and only list price for a dear one" with scenarios {
+  input = Input {
+    commitments: [
+      "dear,web,reservation,{term},2.5,west,m5,xlarge,1,,",
+      "cheap,ml,reservation,{term},1.2,west,m5,large,2,,",
+    ],
+    usage: ["{hour(0)},ads,west,m5,large,4"],
+  }
+
+  expect_bill(input, charges([
+    "ads,4.00,0.00,0.00,3.20,0.00,3.20,0.80", "ml,0.00,0.00,0.00,0.00,0.00,0.00,0.00",
+    "web,0.00,0.00,0.00,0.00,0.50,0.50,0.00",
+  ]))
+}
+
+test "a flat commitment leaves room for another team's spare reservation" with scenarios {
+  input = Input {
+    commitments: [
+      "ads-m5,ads,reservation,{term},30,west,m5,large,60,,",
+      "web-flat,web,spend,{term},70,,,,,50,",
+    ],
+    usage: ["{hour(0)},web,west,m5,large,100", "{hour(0)},web,west,c5,large,100"],
+  }
+
+  expect_bill(input, charges([
+    "ads,0.00,0.00,0.00,0.00,0.00,0.00,0.00", "web,200.00,0.00,70.00,30.00,0.00,100.00,30.00",
+  ]))
+}
+
+test "capitals are listed first, and the odd cent may go to the last name" with scenarios {
+  input = Input {
+    commitments: ["fin-m5,fin,reservation,{term},1,west,m5,large,3,,"],
+    usage: ["web", "ads", "Data"].map(team => "{hour(0)},{team},west,m5,large,1"),
+  }
+
+  expected = """
+    team         list_cost  on_demand   own  borrowed  wasted  cost  borrowed_savings
+    Data              1.00       0.00  0.00      0.33    0.00  0.33              0.67
+    ads               1.00       0.00  0.00      0.33    0.00  0.33              0.67
+    fin               0.00       0.00  0.00      0.00    0.00  0.00              0.00
+    web               1.00       0.00  0.00      0.34    0.00  0.34              0.67
+    (all teams)       3.00       0.00  0.00      1.00    0.00  1.00              2.01
+
+    """
+  with_input(input, () => { expect bill(to: 1) == CommandResult { stdout: expected } })
 }
 
 test "CSV output, in which a team's name can't run as a formula" with scenarios {
@@ -106,6 +153,13 @@ test "a file needs a header, but no rows" with scenarios {
     write_file("usage.csv", "{usage_header}\n")
     expect bill().stdout.lines().last()
       == "(all teams)       0.00       0.00  0.00      0.00   15.60  15.60              0.00"
+  })
+}
+
+test "a missing column is reported at the first row, if there is one" with scenarios {
+  with_input(Input {}, () => {
+    write_file("usage.csv", "hour,team,region,family,size\n{hour(0)},web,west,m5,large\n")
+    expect bill(to: 1) == refused("usage.csv:2: quantity: there's no column with this name")
   })
 }
 

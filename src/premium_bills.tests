@@ -2,6 +2,7 @@
 import server/scenarios { CommandResult }
 import ./harness {
   Input, bill, expect_bill, hour, premium_charges, refused, term, with_card_example, with_example,
+  with_input,
 }
 
 test "the example with a premium" with scenarios {
@@ -146,6 +147,40 @@ test "a borrower never pays more than list price, and its lender earns just what
   ])
 
   expect_bill(input, expected, "--premium 10")
+}
+
+test "a premium stops at list price for each row of a card" with scenarios {
+  input = Input {
+    rates: ["wide,west,m5,50", "wide,west,c5,5"],
+    commitments: ["plan,fin,spend,{term},145,,,,,,wide"],
+    usage: ["{hour(0)},web,west,m5,large,100", "{hour(0)},web,west,c5,large,100"],
+  }
+
+  expected = """
+    team         list_cost  on_demand   own  borrowed  wasted    cost  borrowed_savings  premium_earned
+    fin               0.00       0.00  0.00      0.00    0.00  -10.00              0.00           10.00
+    web             200.00       0.00  0.00    155.00    0.00  155.00             45.00            0.00
+    (all teams)     200.00       0.00  0.00    155.00    0.00  145.00             45.00           10.00
+
+    """
+  with_input(input, () => {
+    expect bill("--rates rates.csv --premium 10", to: 1) == CommandResult { stdout: expected }
+  })
+}
+
+test "a name like a formula has its whole row quoted, unless its cost is below zero"
+    with scenarios {
+  input = Input {
+    commitments: ["central,=ops,spend,{term},3,,,,,25,"],
+    usage: ["{hour(0)},+web,west,m5,large,4"],
+  }
+
+  expected = premium_charges([
+    `"'+web","4.00","0.00","0.00","3.60","0.00","3.60","0.40","0.00"`,
+    `"'=ops",0.00,0.00,0.00,0.00,0.00,-0.60,0.00,0.60`,
+  ])
+
+  expect_bill(input, expected, "--premium 20")
 }
 
 test "a name beside a cost below zero is still quoted, and can't run as a formula" with scenarios {
