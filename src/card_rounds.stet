@@ -22,7 +22,7 @@ data Tier { route: Route, card: Size, discount: Percent }
 pub fn run_card_round(edit market: Market, cards: [Card], source: Source) {
   proved require every demand in market.demands { demand.draws(source).size == 0 }
   proved require source is :borrowed or every supply in market.supplies { supply.lent == 0 }
-  claim market.imbalance() == (old market).imbalance() and market.follows(old market, none, source)
+  claim market.imbalance() == (old market).imbalance() and market.follows(old market, :card, source)
   claim market.has_same_excess(old market)
   claim is_done(market, cards, source)
   claim keeps_card_rules(market, cards, source)
@@ -119,7 +119,7 @@ fn draw_tiers(
     is_listed(tier, tiers, demands, demands.size, purses, cards, source)
   }
 
-  claim demands_follow(demands, old demands, none, source)
+  claim demands_follow(demands, old demands, :card, source)
   claim has_drawn(demands, old demands, result)
   claim every tier: Tier { is_closed(tier, demands, purses, result, cards, source) }
   claim is_in_order(demands, purses, result, cards, source)
@@ -127,7 +127,7 @@ fn draw_tiers(
   var drawn = Map<Route, Nanos>()
   order = tiers.keys().sorted_by(tier => tier.priority(cards))
   for at, tier in order {
-    invariant demands_follow(demands, old demands, none, source)
+    invariant demands_follow(demands, old demands, :card, source)
     invariant has_drawn(demands, old demands, drawn)
     invariant every other: Tier {
       order[at..].has(other) or is_closed(other, demands, purses, drawn, cards, source)
@@ -166,7 +166,7 @@ fn draw_tier(
   claim result <= funds
   claim result == funds
     or every at in members { at < demands.size and demands[at].uncovered() == 0 }
-  claim demands_follow(demands, old demands, none, source)
+  claim demands_follow(demands, old demands, :card, source)
   claim has_paid(demands, old demands, tier.route, result)
   claim every at, demand in demands {
     if funds > 0 and members.has(at) {

@@ -6,12 +6,21 @@ import ./shares { Nanos, portion }
 // 100%, in the billionths that a Percent counts.
 pub const full_price = 100 * 1_000_000_000
 
-// What a commitment covers: one family and region, those on a card, or any usage.
+pub type Kind = reservation | card | flat
+
+// The kinds whose capacity has one measure, whatever usage it goes to: size units for a
+// reservation, and dollars at list price for a flat commitment. What the fee of one with a card
+// covers depends on the usage.
+pub type MeasuredKind = Kind where it is not :card
+
+// What a commitment of each kind covers: one family and region, those on a card, or any usage.
 pub type Reach = family(Size) | card(Size) | anything
 
-// A reservation is measured in size units, and a flat spend commitment in dollars at list price.
-// One with a card has no such measure, since what its fee covers depends on the usage.
-pub type Kind = reservation | spend
+pub table Reach.kind(self) -> Kind {
+  :family(_) => :reservation
+  :card(_)   => :card
+  :anything  => :flat
+}
 
 // Whether the commitment and the usage belong to the same team.
 pub type Source = own | borrowed
@@ -21,10 +30,10 @@ pub type Source = own | borrowed
 pub type Route =
   | own_reservations(team: Size, family: Size)
   | own_card(team: Size, card: Size)
-  | own_spend(team: Size)
+  | own_flat(team: Size)
   | lent_reservations(family: Size)
   | lent_card(card: Size)
-  | lent_spend
+  | lent_flat
 
 // Returns the route from this team's commitments on a card, which is also the one to its usage.
 pub fn card_route(team: Size, card: Size, source: Source) -> Route {
@@ -53,10 +62,11 @@ pub spec fn is_price_of(paid: Int, list_cost: Int, discount: Percent) -> Bool {
   (paid - 1) * full_price < list_cost * (full_price - discount.units) <= paid * full_price
 }
 
-spec fn Taken.plus(self, kind: Kind, amount: Int) -> Taken {
-  match kind {
-    :reservation => Taken { ..self, units: @units + amount }
-    :spend => Taken { ..self, dollars: @dollars + amount }
+spec fn Taken.plus(self, kind: MeasuredKind, amount: Int) -> Taken {
+  if kind is :reservation {
+    Taken { ..self, units: @units + amount }
+  } else {
+    Taken { ..self, dollars: @dollars + amount }
   }
 }
 
@@ -105,7 +115,7 @@ spec fn is_backed(covered: Covered, taken: Taken, units: Int, list_cost: Int) ->
 }
 
 // Returns how much it took from commitments of this kind and source, in their own measure.
-pub spec fn Demand.taken(self, kind: Kind, source: Source) -> Int {
+pub spec fn Demand.taken(self, kind: MeasuredKind, source: Source) -> Int {
   taken: Taken = if source is :own { @own_taken } else { @borrowed_taken }
   if kind is :reservation { taken.units } else { taken.dollars }
 }
@@ -119,12 +129,10 @@ spec fn Demand.drawn(self, card: Size, source: Source) -> Int {
   @draws(source).sum(draw => if draw.card == card { draw.paid } else { 0 })
 }
 
-pub spec fn Demand.route(self, kind: Kind, source: Source) -> Route {
-  match (kind, source) {
-    (:reservation, :own) => :own_reservations(@team, @family)
-    (:spend, :own) => :own_spend(@team)
-    (:reservation, :borrowed) => :lent_reservations(@family)
-    (:spend, :borrowed) => :lent_spend
+pub spec fn Demand.route(self, kind: MeasuredKind, source: Source) -> Route {
+  match source {
+    :own => if kind is :reservation { :own_reservations(@team, @family) } else { :own_flat(@team) }
+    :borrowed => if kind is :reservation { :lent_reservations(@family) } else { :lent_flat }
   }
 }
 
@@ -136,14 +144,14 @@ pub spec fn Demand.taken_by(self, route: Route) -> Int {
       0
     }
     :own_card(team, card) => if @team == team { @drawn(card, :own) } else { 0 }
-    :own_spend(team) => if @team == team { @taken(:spend, :own) } else { 0 }
+    :own_flat(team) => if @team == team { @taken(:flat, :own) } else { 0 }
     :lent_reservations(family) => if @family == family {
       @taken(:reservation, :borrowed)
     } else {
       0
     }
     :lent_card(card) => @drawn(card, :borrowed)
-    :lent_spend => @taken(:spend, :borrowed)
+    :lent_flat => @taken(:flat, :borrowed)
   }
 }
 
@@ -169,27 +177,26 @@ pub fn Demand.uncovered(self) -> Nanos { @list_cost - @own.list_cost - @borrowed
 pub fn Demand.paid(self) -> Nanos { @own.paid + @borrowed.paid }
 
 // Returns how much of a commitment of this kind it would take to cover the rest.
-pub fn Demand.wanted(self, kind: Kind) -> Nanos {
+pub fn Demand.wanted(self, kind: MeasuredKind) -> Nanos {
   claim (result == 0) == (@uncovered() == 0)
 
   // It asks for no more than that, so no capacity is used up for nothing.
-  claim match kind {
-    :reservation => (result - 1) * @list_cost < @units * @uncovered()
-    :spend => result == @uncovered()
+  claim if kind is :flat {
+    result == @uncovered()
+  } else {
+    (result - 1) * @list_cost < @units * @uncovered()
   }
 
-  match kind {
-    :reservation => @units.mul_div(@uncovered(), @list_cost, :ceiling) else panic("a part fits")
-    :spend => @uncovered()
-  }
+  if kind is :flat { return @uncovered() }
+  @units.mul_div(@uncovered(), @list_cost, :ceiling) else panic("a part fits")
 }
 
 // Returns the list cost of the usage that `amount` of a commitment would cover.
-pub fn Demand.worth(self, kind: Kind, amount: Nanos) -> Nanos {
+pub fn Demand.worth(self, kind: MeasuredKind, amount: Nanos) -> Nanos {
   require amount <= @wanted(kind)
   claim result <= @uncovered()
   claim if amount == @wanted(kind) { result == @uncovered() }
-  claim if kind is :spend { result == amount } else { result * @units <= amount * @list_cost } by {
+  claim if kind is :flat { result == amount } else { result * @units <= amount * @list_cost } by {
     if kind is :reservation and amount > 0 {
       at_most_pro_rata(result, amount, @uncovered(), @wanted(kind), @units, @list_cost)
     }
@@ -216,8 +223,7 @@ proof fn at_most_pro_rata(
 }
 
 // True if this is `before`, with perhaps more of it covered by commitments of this kind and source.
-// If `kind` is none, they're those with cards.
-pub spec fn Demand.follows(self, before: Demand, kind: Kind?, source: Source) -> Bool {
+pub spec fn Demand.follows(self, before: Demand, kind: Kind, source: Source) -> Bool {
   @team == before.team
     and @family == before.family
     and @units == before.units
@@ -226,9 +232,9 @@ pub spec fn Demand.follows(self, before: Demand, kind: Kind?, source: Source) ->
     and (if source is :own { @borrowed == before.borrowed } else { @own == before.own })
     and (every other_source: Source {
       @draws(other_source) == before.draws(other_source)
-        or (kind is none and other_source == source and before.uncovered() > 0)
+        or (kind is :card and other_source == source and before.uncovered() > 0)
     })
-    and every other_kind: Kind {
+    and every other_kind: MeasuredKind {
       every other_source: Source {
         @taken(other_kind, other_source) == before.taken(other_kind, other_source)
           or (other_kind == kind and other_source == source and before.uncovered() > 0)
@@ -237,7 +243,7 @@ pub spec fn Demand.follows(self, before: Demand, kind: Kind?, source: Source) ->
 }
 
 // Covers usage with `amount` of a commitment, for which the team pays `payment`.
-pub fn Demand.cover(edit self, kind: Kind, source: Source, amount: Nanos, payment: Nanos) {
+pub fn Demand.cover(edit self, kind: MeasuredKind, source: Source, amount: Nanos, payment: Nanos) {
   require amount <= @wanted(kind), payment <= @worth(kind, amount)
   claim @paid() == (old self).paid() + payment
   claim @uncovered() == (old self).uncovered() - (old self).worth(kind, amount)
@@ -283,7 +289,7 @@ pub fn Demand.draw(edit self, source: Source, card: Size, discount: Percent, pay
         + if route == card_route(@team, card, source) { payment } else { 0 }
   }
 
-  claim @follows(old self, none, source) and @price_at(discount) <= (old self).price_at(discount)
+  claim @follows(old self, :card, source) and @price_at(discount) <= (old self).price_at(discount)
   claim every draw in @draws(source) {
     (old self).draws(source).has(draw)
       or (payment > 0 and draw.card == card and draw.discount == discount)
@@ -337,15 +343,6 @@ pub fn Supply.new(team: Size, reach: Reach, capacity: Nanos, fee: Nanos) -> Supp
   Supply { team, reach, capacity, fee }
 }
 
-// Returns none for a commitment with a card.
-pub fn Supply.kind(self) -> Kind? {
-  match @reach {
-    :family(_) => Kind.reservation
-    :card(_) => none
-    :anything => Kind.spend
-  }
-}
-
 // Returns the family that it's tied to, if it's a reservation.
 pub fn Supply.family(self) -> Size? {
   if @reach is :family(family) { family } else { none }
@@ -357,10 +354,10 @@ pub spec fn Supply.route(self, source: Source) -> Route {
   match (@reach, source) {
     (:family(family), :own) => :own_reservations(@team, family)
     (:card(card), :own) => :own_card(@team, card)
-    (:anything, :own) => :own_spend(@team)
+    (:anything, :own) => :own_flat(@team)
     (:family(family), :borrowed) => :lent_reservations(family)
     (:card(card), :borrowed) => :lent_card(card)
-    (:anything, :borrowed) => :lent_spend
+    (:anything, :borrowed) => :lent_flat
   }
 }
 

@@ -2,9 +2,9 @@ test "usage that a reservation half covers wants half as much of anything else" 
   var demand = Demand.new(team: 0, family: 0, units: 8, list_cost: 1000)
   demand.cover(:reservation, :own, amount: 4, payment: 300)
   expect demand.wanted(:reservation) == 4
-  expect demand.wanted(:spend) == 500
+  expect demand.wanted(:flat) == 500
 
-  demand.cover(:spend, :borrowed, amount: 500, payment: 400)
+  demand.cover(:flat, :borrowed, amount: 500, payment: 400)
   expect demand.wanted(:reservation) == 0
   expect demand.own == Covered { list_cost: 500, paid: 300 }
   expect demand.borrowed == Covered { list_cost: 500, paid: 400 }
@@ -40,8 +40,8 @@ test "usage keeps a loan for each step at which it borrows something" {
   demand.cover(:reservation, :borrowed, amount: 2, payment: 120)
   demand.draw(:borrowed, card: 2, discount: 20, payment: 0)
   demand.draw(:borrowed, card: 3, discount: 20, payment: 80)
-  demand.cover(:spend, :borrowed, amount: 0, payment: 0)
-  demand.cover(:spend, :borrowed, amount: 400, payment: 300)
+  demand.cover(:flat, :borrowed, amount: 0, payment: 0)
+  demand.cover(:flat, :borrowed, amount: 400, payment: 300)
   expect demand.loans == [
     Loan { reach: :family(7), amount: 2, covered: Covered { list_cost: 200, paid: 120 } },
     Loan { reach: :card(3), amount: 80, covered: Covered { list_cost: 100, paid: 80 } },

@@ -1,5 +1,5 @@
 // Shares some commitments among some usage, with every member taking part in proportion.
-import ./coverage { Demand, Kind, Route, Source, Supply }
+import ./coverage { Demand, Kind, MeasuredKind, Route, Source, Supply }
 import ./rates { Lot, trade, trade_balances }
 import ./shares { Nanos, split }
 
@@ -7,7 +7,7 @@ import ./shares { Nanos, split }
 pub data Market { supplies: List<Supply>, demands: List<Demand> }
 
 // Positions in a Market. Each of these supplies may cover each of these demands.
-pub data Pool { kind: Kind, source: Source, supplies: List<Size>, demands: List<Size> }
+pub data Pool { kind: MeasuredKind, source: Source, supplies: List<Size>, demands: List<Size> }
 
 // Returns how much more usage has paid than commitments have earned, which should always be 0.
 pub spec fn Market.imbalance(self) -> Int {
@@ -35,9 +35,8 @@ pub spec fn Market.allows(self, pool: Pool) -> Bool {
   }
 }
 
-// True if this is `before`, after some sharing of this kind and source alone. If `kind` is none, it
-// was of commitments with cards.
-pub spec fn Market.follows(self, before: Market, kind: Kind?, source: Source) -> Bool {
+// True if this is `before`, after some sharing of this kind and source alone.
+pub spec fn Market.follows(self, before: Market, kind: Kind, source: Source) -> Bool {
   supplies_follow(@supplies, before.supplies, source)
     and demands_follow(@demands, before.demands, kind, source)
 }
@@ -46,7 +45,7 @@ pub spec fn supplies_follow(now: [Supply], before: [Supply], source: Source) -> 
   now.size == before.size and every at in 0..now.size { now[at].follows(before[at], source) }
 }
 
-pub spec fn demands_follow(now: [Demand], before: [Demand], kind: Kind?, source: Source) -> Bool {
+pub spec fn demands_follow(now: [Demand], before: [Demand], kind: Kind, source: Source) -> Bool {
   now.size == before.size and every at in 0..now.size { now[at].follows(before[at], kind, source) }
 }
 

@@ -6,7 +6,7 @@ fn lend(commitments: [(Nanos, Nanos)], list_costs: [Nanos]) -> Market {
   }
 
   pool = Pool {
-    kind: :spend,
+    kind: :flat,
     source: :borrowed,
     supplies: List.filled_by(commitments.size, at => at),
     demands: List.filled_by(list_costs.size, at => at),

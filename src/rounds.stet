@@ -3,7 +3,7 @@ part proofs/rounds
 
 import ./card_rounds { run_card_round }
 import ./cards { Card }
-import ./coverage { Demand, Kind, Source, Supply }
+import ./coverage { Demand, MeasuredKind, Source, Supply }
 import ./pools { Market, Pool }
 import ./rules { is_untouched, keeps_every_rule, offers, untouched_is_balanced, usage_lines }
 import ./shares { Nanos, split }
@@ -26,9 +26,9 @@ pub fn apply(edit market: Market, cards: [Card]) {
   spec own_carded = market
   prove has_taken_nothing_wider(market, :borrowed)
   spend_beyond_reservations(edit market)
-  run_round(edit market, :spend, :own)
+  run_round(edit market, :flat, :own)
   spec own_spent = market
-  prove market.follows(own_carded, :spend, :own)
+  prove market.follows(own_carded, :flat, :own)
   proof stage_keeps_order(own_reserved, own_carded, market, cards, :own)
   proof stage_leaves_nothing(own_reserved, own_carded, market, cards, :own)
   prove rules.own_comes_first(market, cards)
@@ -38,7 +38,7 @@ pub fn apply(edit market: Market, cards: [Card]) {
   prove has_taken_nothing_wider(market, :borrowed)
   run_card_round(edit market, cards, :borrowed)
   spec lent_carded = market
-  run_round(edit market, :spend, :borrowed)
+  run_round(edit market, :flat, :borrowed)
   proof stage_keeps_order(lent_reserved, lent_carded, market, cards, :borrowed)
   proof stage_leaves_nothing(lent_reserved, lent_carded, market, cards, :borrowed)
 
@@ -50,14 +50,14 @@ pub fn apply(edit market: Market, cards: [Card]) {
   prove rules.nothing_idles(market, cards)
 }
 
-spec fn meet(supply: Supply, demand: Demand, kind: Kind, source: Source) -> Bool {
-  supply.kind() == kind
-    and (kind is :spend or supply.family() == demand.family)
+spec fn meet(supply: Supply, demand: Demand, kind: MeasuredKind, source: Source) -> Bool {
+  supply.reach.kind() == kind
+    and (kind is :flat or supply.family() == demand.family)
     and (source is :borrowed or supply.team == demand.team)
 }
 
 // True if a round of this kind and source would have nothing to do.
-spec fn is_done(market: Market, kind: Kind, source: Source) -> Bool {
+spec fn is_done(market: Market, kind: MeasuredKind, source: Source) -> Bool {
   every supply in market.supplies {
     every demand in market.demands {
       if meet(supply, demand, kind, source) { supply.spare() == 0 or demand.uncovered() == 0 }
@@ -65,7 +65,7 @@ spec fn is_done(market: Market, kind: Kind, source: Source) -> Bool {
   }
 }
 
-fn run_round(edit market: Market, kind: Kind, source: Source) {
+fn run_round(edit market: Market, kind: MeasuredKind, source: Source) {
   claim market.imbalance() == (old market).imbalance() and market.follows(old market, kind, source)
   claim market.has_same_excess(old market)
   claim is_done(market, kind, source)
@@ -76,11 +76,11 @@ fn run_round(edit market: Market, kind: Kind, source: Source) {
 // Puts each team's flat spend commitments first to the usage that no spare reservation would reach.
 // Otherwise they could crowd out a reservation, while other usage went at list price.
 fn spend_beyond_reservations(edit market: Market) {
-  claim market.imbalance() == (old market).imbalance() and market.follows(old market, :spend, :own)
+  claim market.imbalance() == (old market).imbalance() and market.follows(old market, :flat, :own)
   claim market.has_same_excess(old market)
 
   wants = beyond_reservations(market)
-  for _, pool in find_pools(market, :spend, :own) {
+  for _, pool in find_pools(market, :flat, :own) {
     market.share(pool, pool.demands.map(at => wants[at]))
   }
 }
@@ -100,7 +100,7 @@ fn beyond_reservations(market: Market) -> List<Nanos> {
 // What the members of a pool have in common. A field is none if it doesn't matter in the round.
 data Scope { team: Size?, family: Size? }
 
-fn scope(kind: Kind, source: Source, team: Size, family: Size?) -> Scope {
+fn scope(kind: MeasuredKind, source: Source, team: Size, family: Size?) -> Scope {
   Scope {
     team: if source is :own { team } else { none },
     family: if kind is :reservation { family } else { none },
@@ -108,7 +108,7 @@ fn scope(kind: Kind, source: Source, team: Size, family: Size?) -> Scope {
 }
 
 // Groups the commitments of one kind with the usage that they may cover.
-fn find_pools(market: Market, kind: Kind, source: Source) -> Map<Scope, Pool> {
+fn find_pools(market: Market, kind: MeasuredKind, source: Source) -> Map<Scope, Pool> {
   claim every _, pool in result { pool.kind == kind and pool.source == source }
   claim every _, pool in result { market.allows(pool) }
   claim every i in 0..market.supplies.size { is_pooled(i, result, market, kind, source) }
@@ -123,7 +123,7 @@ fn find_pools(market: Market, kind: Kind, source: Source) -> Map<Scope, Pool> {
     invariant every key, pool in pools { is_within(key, pool, market, kind, source) }
     invariant every i in 0..at { is_pooled(i, pools, market, kind, source) }
 
-    if supply.kind() != kind { continue }
+    if supply.reach.kind() != kind { continue }
     empty = Pool { kind, source, supplies: [], demands: [] }
     pools.get_or_insert(scope(kind, source, supply.team, supply.family()), empty).supplies.push(at)
   }
@@ -146,12 +146,18 @@ fn find_pools(market: Market, kind: Kind, source: Source) -> Map<Scope, Pool> {
 }
 
 // True if the pool is for this round, and all of its members have the scope `key`.
-spec fn is_within(key: Scope, pool: Pool, market: Market, kind: Kind, source: Source) -> Bool {
+spec fn is_within(
+  key: Scope,
+  pool: Pool,
+  market: Market,
+  kind: MeasuredKind,
+  source: Source,
+) -> Bool {
   pool.kind == kind
     and pool.source == source
     and (every i in pool.supplies {
       market.supplies.get(i) is some(supply)
-        and supply.kind() == kind
+        and supply.reach.kind() == kind
         and scope(kind, source, supply.team, supply.family()) == key
     })
     and every j in pool.demands {
@@ -160,15 +166,15 @@ spec fn is_within(key: Scope, pool: Pool, market: Market, kind: Kind, source: So
     }
 }
 
-// True if the supply at `i` is in its scope's pool, or else is of the other kind.
+// True if the supply at `i` is in its scope's pool, or else is of another kind.
 spec fn is_pooled(
   i: Size,
   pools: Map<Scope, Pool>,
   market: Market,
-  kind: Kind,
+  kind: MeasuredKind,
   source: Source,
 ) -> Bool {
-  if market.supplies.get(i) is some(supply) and supply.kind() == kind {
+  if market.supplies.get(i) is some(supply) and supply.reach.kind() == kind {
     pools.get(scope(kind, source, supply.team, supply.family())) is some(pool)
       and pool.supplies.has(i)
   } else {

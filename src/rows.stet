@@ -1,7 +1,6 @@
 // The columns of the CSV files, and the library's inputs that their rows stand for.
 import csv
 import ./calendar { Hour, Period }
-import ./coverage { Kind }
 import ./inputs {
   Amount, Benefit, CardCommitment, Commitment, Count, Machine, Name, Percent, Positive, Price, Rate,
   Usage,
@@ -20,10 +19,13 @@ pub data UsageRow {
   quantity: Amount,
 }
 
+// The words that the `kind` column allows. A `spend` is flat or has a card, as its other cells say.
+pub type KindCell = reservation | spend
+
 pub data CommitmentRow {
   id: Name,
   team: Name,
-  kind: Kind,
+  kind: KindCell,
   start: Hour,
   end: Hour,
   hourly_fee: Amount,

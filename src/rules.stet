@@ -117,8 +117,8 @@ spec fn has_nothing_for(demand: Demand, supply: Supply, source: Source) -> Bool 
 
 spec fn took_wider(demand: Demand, supply: Supply, source: Source) -> Bool {
   match supply.reach {
-    :family(_) => demand.taken(:spend, source) != 0 or demand.draws(source).size > 0
-    :card(_) => demand.taken(:spend, source) != 0
+    :family(_) => demand.taken(:flat, source) != 0 or demand.draws(source).size > 0
+    :card(_) => demand.taken(:flat, source) != 0
     :anything => false
   }
 }

@@ -19,7 +19,7 @@ proof fn one_more_tier(
     }
   }
 
-  require demands_follow(demands, before, none, source)
+  require demands_follow(demands, before, :card, source)
   require every route: Route {
     if is_spent(route, purses, drawn_before) { is_spent(route, purses, drawn) }
   }

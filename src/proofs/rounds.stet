@@ -4,7 +4,7 @@ part of rounds
 // True if no usage has had anything but reservations from this source.
 spec fn has_taken_nothing_wider(market: Market, source: Source) -> Bool {
   every demand in market.demands {
-    demand.draws(source).size == 0 and demand.taken(:spend, source) == 0
+    demand.draws(source).size == 0 and demand.taken(:flat, source) == 0
   }
 }
 
@@ -32,7 +32,7 @@ spec fn has_same_draws(market: Market, before: Market, source: Source) -> Bool {
 // The same, if it took nothing from that source's flat commitments either.
 spec fn is_later(market: Market, before: Market, source: Source) -> Bool {
   has_same_draws(market, before, source) and every at, demand in market.demands {
-    demand.taken(:spend, source) == before.demands[at].taken(:spend, source)
+    demand.taken(:flat, source) == before.demands[at].taken(:flat, source)
   }
 }
 
@@ -46,9 +46,9 @@ proof fn stage_keeps_order(
 ) {
   require is_done(reserved, :reservation, source), has_taken_nothing_wider(reserved, source)
   require source is :borrowed or every supply in reserved.supplies { supply.lent == 0 }
-  require carded.follows(reserved, none, source), card_rounds.is_done(carded, cards, source)
+  require carded.follows(reserved, :card, source), card_rounds.is_done(carded, cards, source)
   require rules.keeps_card_rules(carded, cards, source)
-  require spent.follows(carded, :spend, source)
+  require spent.follows(carded, :flat, source)
   claim rules.narrowest_comes_first(spent, cards, source)
   claim rules.keeps_card_rules(spent, cards, source)
 
@@ -57,7 +57,7 @@ proof fn stage_keeps_order(
   // Usage that took something wider was still uncovered when the narrower rounds were done.
   prove every at, demand in spent.demands {
     (demand.draws(source).size == 0 or reserved.demands[at].uncovered() > 0)
-      and (demand.taken(:spend, source) == 0 or carded.demands[at].uncovered() > 0)
+      and (demand.taken(:flat, source) == 0 or carded.demands[at].uncovered() > 0)
   }
 }
 
@@ -70,8 +70,8 @@ proof fn stage_leaves_nothing(
   source: Source,
 ) {
   require is_done(reserved, :reservation, source)
-  require carded.follows(reserved, none, source), card_rounds.is_done(carded, cards, source)
-  require spent.follows(carded, :spend, source), is_done(spent, :spend, source)
+  require carded.follows(reserved, :card, source), card_rounds.is_done(carded, cards, source)
+  require spent.follows(carded, :flat, source), is_done(spent, :flat, source)
   claim every supply in spent.supplies {
     every demand in spent.demands {
       if rules.is_eligible(demand, supply, cards)
