@@ -62,12 +62,8 @@ pub spec fn is_price_of(paid: Int, list_cost: Int, discount: Percent) -> Bool {
   (paid - 1) * full_price < list_cost * (full_price - discount.units) <= paid * full_price
 }
 
-spec fn Taken.plus(self, kind: MeasuredKind, amount: Int) -> Taken {
-  if kind is :reservation {
-    Taken { ..self, units: @units + amount }
-  } else {
-    Taken { ..self, dollars: @dollars + amount }
-  }
+spec fn Taken.plus(self, more: Taken) -> Taken {
+  Taken { units: @units + more.units, dollars: @dollars + more.dollars, draws: @draws + more.draws }
 }
 
 // All that one team ran of one machine family in one region. `family` stands for both.
@@ -254,20 +250,16 @@ pub fn Demand.cover(edit self, kind: MeasuredKind, source: Source, amount: Nanos
 
   claim @follows(old self, kind, source) and @wanted(kind) <= (old self).wanted(kind)
 
-  list_cost = @worth(kind, amount)
-  edit covered = if source is :own { @own } else { @borrowed }
-  covered.list_cost += list_cost
-  covered.paid += payment
-
-  if @keeps_loans and source is :borrowed and amount > 0 {
-    reach: Reach = if kind is :reservation { :family(@family) } else { :anything }
-    @loans.push(Loan { reach, amount, covered: Covered { list_cost, paid: payment } })
+  if amount == 0 { return }
+  reach: Reach = if kind is :reservation { :family(@family) } else { :anything }
+  covered = Covered { list_cost: @worth(kind, amount), paid: payment }
+  spec taken = if kind is :reservation {
+    Taken { units: amount }
+  } else {
+    Taken { dollars: amount }
   }
 
-  match source {
-    :own => @own_taken = proof_only(@own_taken.plus(kind, amount))
-    :borrowed => @borrowed_taken = proof_only(@borrowed_taken.plus(kind, amount))
-  }
+  @record(source, reach, amount, covered, proof_only(taken))
 }
 
 // Returns what it would pay to cover the rest at a card's discount.
@@ -302,22 +294,31 @@ pub fn Demand.draw(edit self, source: Source, card: Size, discount: Percent, pay
     payment.mul_div(full_price, full_price - discount.units, :floor) else panic("a part fits")
   }
 
-  spec draws = @draws(source) + [Draw { card, discount, list_cost, paid: payment }]
-  edit covered = if source is :own { @own } else { @borrowed }
-  covered.list_cost += list_cost
-  covered.paid += payment
+  spec taken = Taken { draws: [Draw { card, discount, list_cost, paid: payment }] }
+  @record(source, :card(card), payment, Covered { list_cost, paid: payment }, proof_only(taken))
+}
 
-  if @keeps_loans and source is :borrowed {
-    @loans.push(Loan {
-      reach: :card(card),
-      amount: payment,
-      covered: Covered { list_cost, paid: payment },
-    })
-  }
+// Records that the commitments with this reach gave `amount`, and `covered` more of the usage.
+fn Demand.record(
+  edit self,
+  source: Source,
+  reach: Reach,
+  amount: Nanos,
+  covered: Covered,
+  taken: ProofOnly<Taken>,
+) {
+  proved require covered.paid <= covered.list_cost <= @uncovered()
+  proved require is_backed(covered, taken, @units, @list_cost), are_priced(taken.draws)
+
+  edit total = if source is :own { @own } else { @borrowed }
+  total.list_cost += covered.list_cost
+  total.paid += covered.paid
+
+  if @keeps_loans and source is :borrowed { @loans.push(Loan { reach, amount, covered }) }
 
   match source {
-    :own => @own_taken = proof_only(Taken { ..@own_taken, draws })
-    :borrowed => @borrowed_taken = proof_only(Taken { ..@borrowed_taken, draws })
+    :own => @own_taken = proof_only(@own_taken.plus(taken))
+    :borrowed => @borrowed_taken = proof_only(@borrowed_taken.plus(taken))
   }
 }
 
