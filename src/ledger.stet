@@ -20,6 +20,7 @@ import ./prices { PriceList }
 import ./rounds
 import ./rules { Offer, UsageLine, keeps_every_rule, offers, usage_lines }
 import ./shares { Nanos }
+import ./size_limit { Totals }
 import ./statements { PremiumStatement, Statement }
 
 pub type Ledger {
@@ -30,10 +31,7 @@ pub type Ledger {
   commitment_ids: Set<Text> = Set(),
   holdings: List<Holding> = [],
   hours: Map<Hour, HourOfUsage> = Map(),
-  // No sum in a statement is larger than one of these, or than an hour's `units`. So input that
-  // would overflow one is refused as it's added.
-  fees_and_list_cost: Nanos = 0,
-  capacity: Nanos = 0,
+  totals: Totals = Totals.new(),
 }
   claim every holding in @holdings {
     holding.team < @teams.size()
@@ -169,8 +167,8 @@ fn Ledger.hold(
   capacity: Nanos,
   most_covered: Nanos,
 ) fails Problem {
-  fees = hourly_fee.units.checked_mul(term.hours_shared_with(@period)) else fail :too_large
-  (@fees_and_list_cost, @capacity) = (add(@fees_and_list_cost, fees), add(@capacity, most_covered))
+  fees = size_limit.product(hourly_fee.units, term.hours_shared_with(@period))
+  @totals = @totals.with_commitment(fees, most_covered)
   @holdings.push(Holding {
     id,
     team: @teams.number(team),
@@ -189,7 +187,7 @@ fn hourly_capacity(commitment: Commitment, prices: PriceList) -> (Reach, Nanos) 
   match commitment.benefit {
     :reservation(machine, count) => {
       one = prices.load(machine, 1)
-      (:family(one.family), one.units.checked_mul(count) else fail :too_large)
+      (:family(one.family), size_limit.product(one.units, count))
     }
     :spend(discount) => (:anything, covered_by(commitment.hourly_fee, discount))
   }
@@ -240,13 +238,13 @@ pub fn Ledger.add_usage(edit self, usage: Usage) fails Problem {
   proof nothing_is_unnumbered(self)
   if not @period.has(usage.hour) { fail :outside_period }
   load = @prices.load(usage.machine, usage.quantity)
-  fees_and_list_cost = add(@fees_and_list_cost, load.list_cost)
-  units = add(@hours.get(usage.hour)?.units else 0, load.units)
+  totals = @totals.with_usage(load.list_cost)
+  units = size_limit.sum(@hours.get(usage.hour)?.units else 0, load.units)
 
   team = @teams.number(usage.team)
   if load.list_cost == 0 { return }  // What's free mustn't use up a reservation.
 
-  @fees_and_list_cost = fees_and_list_cost
+  @totals = totals
   edit hour = @hours.get_or_insert(usage.hour, HourOfUsage {})
   hour.units = units
   edit used = hour.by_team_and_family.get_or_insert((team, load.family), Used {})
@@ -265,10 +263,6 @@ pub fn Ledger.add_usage(edit self, usage: Usage) fails Problem {
   }
 
   prove every other: Text { other == usage.team or @teams.find(other) != team }
-}
-
-fn add(total: Nanos, more: Nanos) -> Nanos fails Problem {
-  total.checked_add(more) else fail :too_large
 }
 
 // Returns the cards that a commitment in force names, but that can cover nothing, in name order.
