@@ -30,6 +30,9 @@ pub type Benefit =
 // discount. It isn't a Benefit, since a program that matches on all of those has to keep compiling.
 pub data CardCommitment { id: Name, team: Name, term: Period, hourly_fee: Amount, card: Name }
 
+// A commitment of either sort.
+pub type Purchase = plain(Commitment) | on_card(CardCommitment)
+
 // One row of a rate card, for every size of a family. The rows with one `card` make that card.
 pub data Rate { card: Name, region: Name, family: Name, discount: Percent }
 

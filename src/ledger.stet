@@ -10,9 +10,8 @@ import ./calendar { Hour, Period }
 import ./cards { Card, RateCards }
 import ./cents { is_nearest, nanos_per_cent }
 import ./coverage { Demand, Reach, Supply }
-import ./inputs {
-  Amount, CardCommitment, CardProblem, Commitment, Number, Percent, Premium, Problem, Usage,
-}
+import ./holdings { Allowance, Holding, is_benefit_of }
+import ./inputs { CardCommitment, CardProblem, Commitment, Premium, Problem, Purchase, Usage }
 import ./numbering { Numbering }
 import ./pools { Market }
 import ./premiums { Premiums }
@@ -41,17 +40,6 @@ pub type Ledger {
     @period.has(hour) and every key, _ in usage.by_team_and_family { key.0 < @teams.size() }
   }
 
-// A commitment that's in force for some of the period. `fees` is its cost for all of that time.
-type Holding {
-  id: Text,
-  team: Size,
-  term: Period,
-  reach: Reach,
-  capacity: Nanos,
-  hourly_fee: Nanos,
-  fees: Nanos,
-}
-
 type HourOfUsage { by_team_and_family: Map<(Size, Size), Used> = Map(), units: Nanos = 0 }
 type Used { units: Nanos = 0, list_cost: Nanos = 0 }
 
@@ -69,134 +57,50 @@ pub fn Ledger.new(
 
 // A commitment that's refused leaves the ledger as it was.
 pub fn Ledger.add_commitment(edit self, commitment: Commitment) fails Problem {
-  spec in_force = commitment.term.hours_shared_with(old @period)
+  claim if fails { identical(self, old self) } else { @has_added(:plain(commitment), old self) }
 
-  claim if fails { identical(self, old self) }
-  claim @follows(old self) and identical(@hours, old @hours)
-
-  // It's held once, as it was bought, whatever its fee.
-  claim if succeeds and in_force > 0 {
-    @holdings.last() is some(holding)
-      and @holdings == old @holdings + [holding]
-      and @holds(holding, commitment)
-  } else {
-    @holdings == old @holdings
-  }
-
-  // Its fees go to the team that bought it, and to no other.
-  claim if succeeds {
-    every team: Text {
-      @fees_of(team)
-        == (old self).fees_of(team)
-          + if team == commitment.team { commitment.hourly_fee.units * in_force } else { 0 }
-    }
-  }
-
-  claim every team: Text { @list_cost_of(team) == (old self).list_cost_of(team) }
-
-  proof nothing_is_unnumbered(self)
-  if @commitment_ids.has(commitment.id) { fail :repeated_commitment(commitment.id) }
-
-  // One that has expired may be for a machine that no longer has a price.
-  if commitment.term.hours_shared_with(@period) > 0 {
-    (reach, capacity) = hourly_capacity(commitment, @prices)
-    @hold(
-      commitment.id,
-      commitment.team,
-      commitment.term,
-      commitment.hourly_fee,
-      reach,
-      capacity,
-      most_covered: capacity,
-    )
-  }
-
-  _ = @commitment_ids.add(commitment.id)
+  @add_purchase(:plain(commitment)) catch CardProblem(_) { panic("it names no card") }
 }
 
 // Adds a spend commitment that has one of the ledger's rate cards. No other commitment of either
 // sort may have its id. One that's refused leaves the ledger as it was.
 pub fn Ledger.add_card_commitment(edit self, commitment: CardCommitment)
     fails Problem | CardProblem {
-  spec in_force = commitment.term.hours_shared_with(old @period)
+  claim if fails { identical(self, old self) } else { @has_added(:on_card(commitment), old self) }
 
-  claim if fails { identical(self, old self) }
-  claim @follows(old self) and identical(@hours, old @hours)
+  @add_purchase(:on_card(commitment))
+}
 
-  // It's held once, as it was bought, whatever its fee.
-  claim if succeeds and in_force > 0 {
-    @holdings.last() is some(holding)
-      and @holdings == old @holdings + [holding]
-      and @holds_on_card(holding, commitment)
-  } else {
-    @holdings == old @holdings
+// Adds a commitment of either sort.
+internal fn Ledger.add_purchase(edit self, purchase: Purchase) fails Problem | CardProblem {
+  claim if fails { identical(self, old self) } else { @has_added(purchase, old self) }
+
+  (id, team, term, hourly_fee) = match purchase {
+    :plain(bought) => (bought.id, bought.team, bought.term, bought.hourly_fee.units)
+    :on_card(bought) => (bought.id, bought.team, bought.term, bought.hourly_fee.units)
   }
 
-  // Its fees go to the team that bought it, and to no other.
-  claim if succeeds {
-    every team: Text {
-      @fees_of(team)
-        == (old self).fees_of(team)
-          + if team == commitment.team { commitment.hourly_fee.units * in_force } else { 0 }
-    }
-  }
-
-  claim every team: Text { @list_cost_of(team) == (old self).list_cost_of(team) }
-
-  CardCommitment { id, team, term, hourly_fee, card } = commitment
+  proof nothing_is_unnumbered(self)
   if @commitment_ids.has(id) { fail Problem.repeated_commitment(id) }
 
-  // One that has expired may name a card that's been withdrawn.
-  if term.hours_shared_with(@period) > 0 {
-    number = @cards.find(card) else fail CardProblem.no_card(card)
-    most_covered = covered_by(hourly_fee, @cards.deepest_discount(number))
-    @hold(id, team, term, hourly_fee, :card(number), hourly_fee.units, most_covered)
+  // One that has expired may be for a machine that no longer has a price, or a withdrawn card.
+  hours = term.hours_shared_with(@period)
+  if hours > 0 {
+    Allowance { reach, capacity, most_covered } = Allowance.of(purchase, @prices, @cards)
+    fees = size_limit.product(hourly_fee, hours)
+    @totals = @totals.with_commitment(fees, most_covered)
+    @holdings.push(Holding {
+      id,
+      team: @teams.number(team),
+      term,
+      reach,
+      capacity,
+      hourly_fee,
+      fees,
+    })
   }
 
   _ = @commitment_ids.add(id)
-}
-
-// Records a commitment that's in force. `most_covered` is what it counts for in the size limit.
-fn Ledger.hold(
-  edit self,
-  id: Text,
-  team: Text,
-  term: Period,
-  hourly_fee: Amount,
-  reach: Reach,
-  capacity: Nanos,
-  most_covered: Nanos,
-) fails Problem {
-  fees = size_limit.product(hourly_fee.units, term.hours_shared_with(@period))
-  @totals = @totals.with_commitment(fees, most_covered)
-  @holdings.push(Holding {
-    id,
-    team: @teams.number(team),
-    term,
-    reach,
-    capacity,
-    hourly_fee: hourly_fee.units,
-    fees,
-  })
-}
-
-// Returns what a commitment covers, and how much of that in an hour.
-fn hourly_capacity(commitment: Commitment, prices: PriceList) -> (Reach, Nanos) fails Problem {
-  claim if succeeds { is_benefit_of(commitment, prices, result.0, result.1) }
-
-  match commitment.benefit {
-    :reservation(machine, count) => {
-      one = prices.load(machine, 1)
-      (:family(one.family), size_limit.product(one.units, count))
-    }
-    :spend(discount) => (:anything, covered_by(commitment.hourly_fee, discount))
-  }
-}
-
-// Returns the list cost that a fee pays for at this discount.
-fn covered_by(fee: Amount, discount: Percent) -> Nanos fails Problem {
-  whole: Number = 100
-  fee.units.mul_div(whole.units, (whole - discount).units, :floor) else fail :too_large
 }
 
 // Usage of the same team, machine and hour adds up. Usage that's refused leaves the ledger as it

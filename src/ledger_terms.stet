@@ -42,45 +42,31 @@ spec fn Ledger.follows(self, before: Ledger) -> Bool {
     }
 }
 
-// True if the holding has the commitment's own team, term, fee and benefit.
-spec fn Ledger.holds(self, holding: Holding, commitment: Commitment) -> Bool {
-  @teams.find(commitment.team) == holding.team
-    and holding.term == commitment.term
-    and holding.hourly_fee == commitment.hourly_fee.units
-    and is_benefit_of(commitment, @prices, holding.reach, holding.capacity)
-}
-
-// The same for a commitment with a card, which has its fee to give in each hour.
-spec fn Ledger.holds_on_card(self, holding: Holding, commitment: CardCommitment) -> Bool {
-  @teams.find(commitment.team) == holding.team
-    and holding.term == commitment.term
-    and holding.hourly_fee == commitment.hourly_fee.units
-    and holding.capacity == commitment.hourly_fee.units
-    and holding.reach is :card(number)
-    and @cards.find(commitment.card) == number
-}
-
-// A reservation covers `count` machines' units in their family. A spend commitment covers any
-// family, up to the list cost that its fee would pay for at the discount.
-spec fn is_benefit_of(
-  commitment: Commitment,
-  prices: PriceList,
-  reach: Reach,
-  capacity: Int,
-) -> Bool {
-  match commitment.benefit {
-    :reservation(machine, count) => {
-      prices.units_of(machine) is some(units)
-        and reach is :family(family)
-        and family == prices.family_of(machine)
-        and capacity == units * count
-    }
-    :spend(discount) => {
-      whole = 100 * 1_000_000_000
-      reach is :anything
-        and capacity == commitment.hourly_fee.units * whole / (whole - discount.units)
-    }
+// True if this is `before` with one more commitment, and the same usage.
+spec fn Ledger.has_added(self, purchase: Purchase, before: Ledger) -> Bool {
+  (buyer, term, hourly_fee) = match purchase {
+    :plain(commitment) => (commitment.team, commitment.term, commitment.hourly_fee.units)
+    :on_card(commitment) => (commitment.team, commitment.term, commitment.hourly_fee.units)
   }
+
+  in_force = term.hours_shared_with(before.period)
+
+  // It's held once, as it was bought, whatever its fee.
+  is_held = @holdings.last() is some(holding)
+    and @holdings == before.holdings + [holding]
+    and @teams.find(buyer) == holding.team
+    and holding.term == term
+    and holding.hourly_fee == hourly_fee
+    and is_benefit_of(purchase, @prices, @cards, holding.reach, holding.capacity)
+
+  @follows(before)
+    and identical(@hours, before.hours)
+    and (if in_force > 0 { is_held } else { @holdings == before.holdings })
+    // Its fees go to the team that bought it, and to no other.
+    and (every team: Text {
+      @fees_of(team) == before.fees_of(team) + if team == buyer { hourly_fee * in_force } else { 0 }
+    })
+    and every team: Text { @list_cost_of(team) == before.list_cost_of(team) }
 }
 
 // True if there's one market for each hour that has usage, and it settles that hour.

@@ -42,12 +42,7 @@ fn read_ledger(options: Options, edit warnings: List<Warning>) -> Ledger {
   for_each_row(
     options.commitments.path(),
     edit warnings,
-    (row: CommitmentRow) => {
-      match row.purchase() {
-        :plain(commitment) => ledger.add_commitment(commitment)
-        :on_card(commitment) => ledger.add_card_commitment(commitment)
-      }
-    },
+    (row: CommitmentRow) => ledger.add_purchase(row.purchase()),
     optional: ["rate_card"],
   )
 

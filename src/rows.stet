@@ -2,8 +2,8 @@
 import csv
 import ./calendar { Hour, Period }
 import ./inputs {
-  Amount, Benefit, CardCommitment, Commitment, Count, Machine, Name, Percent, Positive, Price, Rate,
-  Usage,
+  Amount, Benefit, CardCommitment, Commitment, Count, Machine, Name, Percent, Positive, Price,
+  Purchase, Rate, Usage,
 }
 
 pub data PriceRow { region: Name, family: Name, size: Name, units: Positive, hourly_price: Amount }
@@ -36,9 +36,6 @@ pub data CommitmentRow {
   discount_percent: Percent?,
   rate_card: Name?,
 }
-
-// What a row of commitments stands for.
-pub type Purchase = plain(Commitment) | on_card(CardCommitment)
 
 pub PriceRow is csv.Csv
 pub RateRow is csv.Csv
