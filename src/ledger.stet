@@ -9,16 +9,16 @@ import ./accounts {
 import ./calendar { Hour, Period }
 import ./cards { Card, RateCards }
 import ./cents { is_nearest, nanos_per_cent }
-import ./coverage { Demand, Reach, Supply }
 import ./holdings { Allowance, Holding, is_benefit_of }
+import ./hour_markets {
+  HourOfUsage, Ranks, Used, lines_in, rank_of, same_offers, settle_hour, settles,
+}
 import ./inputs { CardCommitment, CardProblem, Commitment, Premium, Problem, Purchase, Usage }
 import ./numbering { Numbering }
 import ./pools { Market }
 import ./premiums { Premiums }
 import ./prices { PriceList }
-import ./rounds
-import ./rules { Offer, UsageLine, keeps_every_rule, offers, usage_lines }
-import ./shares { Nanos }
+import ./rules { usage_lines }
 import ./size_limit { Totals }
 import ./statements { PremiumStatement, Statement }
 
@@ -39,9 +39,6 @@ pub type Ledger {
   claim every hour, usage in @hours {
     @period.has(hour) and every key, _ in usage.by_team_and_family { key.0 < @teams.size() }
   }
-
-type HourOfUsage { by_team_and_family: Map<(Size, Size), Used> = Map(), units: Nanos = 0 }
-type Used { units: Nanos = 0, list_cost: Nanos = 0 }
 
 pub fn Ledger.new(
   period: Period,
@@ -297,7 +294,7 @@ internal fn Ledger.books(self, premium: Premium = 0) -> Books {
     seen = @hours.entry_list()[at]
     identical(
       market,
-      settle(
+      settle_hour(
         @holdings_by_id(),
         seen.key,
         seen.value,
@@ -339,10 +336,10 @@ internal fn Ledger.books(self, premium: Premium = 0) -> Books {
 
     invariant every at, done in markets {
       seen = @hours.entry_list()[at]
-      identical(done, settle(holdings, seen.key, seen.value, ranks, cards, premium > 0))
+      identical(done, settle_hour(holdings, seen.key, seen.value, ranks, cards, premium > 0))
     }
 
-    market = settle(holdings, hour, usage, ranks, cards, keeps_loans: premium > 0)
+    market = settle_hour(holdings, hour, usage, ranks, cards, keeps_loans: premium > 0)
     spec before = accounts
     post(edit accounts, market)
     post_premiums(edit accounts, market, Premiums.of(market, premium))
@@ -366,24 +363,6 @@ internal fn Ledger.books(self, premium: Premium = 0) -> Books {
 
 fn Ledger.holdings_by_id(self) -> List<Holding> { @holdings.sorted_by(holding => holding.id[..]) }
 
-// Applies an hour's commitments to its usage.
-fn settle(
-  holdings: [Holding],
-  hour: Hour,
-  usage: HourOfUsage,
-  ranks: Ranks,
-  cards: [Card],
-  keeps_loans: Bool,
-) -> Market {
-  var market = Market {
-    supplies: supplies(holdings, hour, ranks),
-    demands: demands(usage, ranks, keeps_loans),
-  }
-
-  rounds.apply(edit market, cards)
-  market
-}
-
 // Returns the accounts as they'd be with no usage, when every fee is its purchaser's waste.
 fn opening_accounts(holdings: [Holding], ranks: Ranks) -> List<Account> {
   claim result.size == ranks.teams.size
@@ -397,10 +376,6 @@ fn opening_accounts(holdings: [Holding], ranks: Ranks) -> List<Account> {
   accounts
 }
 
-// Rounding depends on the order of a Market's lists. They're sorted by these, so that the order of
-// the input can't move a cent.
-type Ranks { teams: List<Size>, families: List<Size> }
-
 fn Ledger.ranks(self) -> Ranks {
   // No two teams share a rank, and no two families do.
   claim @teams.is_ranking(@teams.sorted_names(), result.teams)
@@ -409,46 +384,4 @@ fn Ledger.ranks(self) -> Ranks {
   }
 
   Ranks { teams: @teams.ranks(), families: @prices.family_ranks() }
-}
-
-// Returns the commitments that are in force in this hour, each with its full capacity.
-fn supplies(holdings: [Holding], hour: Hour, ranks: Ranks) -> List<Supply> {
-  claim result.sum(supply => supply.earned) == 0
-  claim every supply in result { supply.spare() == supply.capacity and supply.earned == 0 }
-
-  // An hour has just the capacity that was bought for it, whatever other hours left unused.
-  claim result.sum(supply => supply.capacity)
-    == holdings.sum(holding => if holding.term.has(hour) { holding.capacity } else { 0 })
-
-  claim offers(result) == offers_in(holdings, hour, ranks)
-
-  var found = List<Supply>()
-  for holding in holdings {
-    if not holding.term.has(hour) or holding.capacity == 0 { continue }
-    reach: Reach = if holding.reach is :family(number) {
-      :family(ranks.families[number])
-    } else {
-      holding.reach
-    }
-
-    found.push(Supply.new(ranks.teams[holding.team], reach, holding.capacity, holding.hourly_fee))
-  }
-
-  found
-}
-
-fn demands(usage: HourOfUsage, ranks: Ranks, keeps_loans: Bool) -> List<Demand> {
-  claim result.sum(demand => demand.paid()) == 0
-  claim every demand in result { demand.is_untouched() }
-  claim is_permutation(usage_lines(result), lines_in(usage, ranks))
-
-  var found = List<Demand>()
-  for (team, family), used in usage.by_team_and_family {
-    found.push(
-      Demand.new(ranks.teams[team], ranks.families[family], used.units, used.list_cost, keeps_loans)
-    )
-  }
-
-  found.sort_by(demand => (demand.team, demand.family))
-  found
 }

@@ -17,11 +17,6 @@ spec fn team_list_cost(hours: Map<Hour, HourOfUsage>, team: Int) -> Int {
   hours.entry_list().sum(entry => entry.value.list_cost_of(team))
 }
 
-spec fn HourOfUsage.list_cost_of(self, team: Int) -> Int {
-  @by_team_and_family.entry_list()
-    .sum(entry => if entry.key.0 == team { entry.value.list_cost } else { 0 })
-}
-
 // Returns the fees of all of a team's commitments, for their hours in the period.
 spec fn Ledger.fees_of(self, team: Text) -> Int {
   number = @teams.find(team) else return 0
@@ -74,46 +69,6 @@ spec fn Ledger.is_settled_by(self, markets: [Market]) -> Bool {
   markets.size == @hours.size and every at, market in markets {
     settles(market, @hours.entry_list()[at], @holdings, @ranks(), @cards.by_number(@prices))
   }
-}
-
-// True if the market has just this hour's usage and commitments, and keeps the rules.
-spec fn settles(
-  market: Market,
-  hour: MapEntry<Hour, HourOfUsage>,
-  holdings: [Holding],
-  ranks: Ranks,
-  cards: [Card],
-) -> Bool {
-  is_permutation(usage_lines(market.demands), lines_in(hour.value, ranks))
-    and is_permutation(offers(market.supplies), offers_in(holdings, hour.key, ranks))
-    and keeps_every_rule(market, cards)
-}
-
-spec fn lines_in(usage: HourOfUsage, ranks: Ranks) -> [UsageLine] {
-  usage.by_team_and_family.entry_list().map(entry => UsageLine {
-    team: rank_of(entry.key.0, ranks.teams),
-    family: rank_of(entry.key.1, ranks.families),
-    units: entry.value.units,
-    list_cost: entry.value.list_cost,
-  })
-}
-
-// Returns an offer for each holding that's in force in the hour, and has anything to give.
-spec fn offers_in(holdings: [Holding], hour: Hour, ranks: Ranks) -> [Offer] {
-  holdings.filter(holding => holding.term.has(hour) and holding.capacity > 0).map(holding => Offer {
-    team: rank_of(holding.team, ranks.teams),
-    reach: ranked(holding.reach, ranks),
-    capacity: holding.capacity,
-    fee: holding.hourly_fee,
-  })
-}
-
-spec fn ranked(reach: Reach, ranks: Ranks) -> Reach? {
-  if reach is :family(number) { Reach.family(try ranks.families.get(number)) } else { reach }
-}
-
-spec fn rank_of(number: Size, ranks: [Size]) -> Int {
-  if number < ranks.size { ranks[number] } else { -1 }
 }
 
 // True if this is the account of the team with this name and rank. It has all of that team's usage

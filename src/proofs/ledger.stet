@@ -7,12 +7,6 @@ proof fn nothing_is_unnumbered(ledger: Ledger) {
   claim team_fees(ledger.holdings, ledger.teams.size()) == 0
 }
 
-// Sorting the holdings changes nothing but the order of an hour's offers.
-proof fn same_offers(a: [Holding], b: [Holding], hour: Hour, ranks: Ranks) {
-  require is_permutation(a, b)
-  claim is_permutation(offers_in(a, hour, ranks), offers_in(b, hour, ranks))
-}
-
 spec fn ranked_fees(holdings: [Holding], ranks: Ranks, rank: Int) -> Int {
   holdings.sum(holding => if rank_of(holding.team, ranks.teams) == rank { holding.fees } else { 0 })
 }
