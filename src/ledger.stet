@@ -215,7 +215,7 @@ pub fn Ledger.statement(self) -> Statement {
         < @fees_of(row.team) + @list_cost_of(row.team)
   }
 
-  @statement_with_premium(0).charges()
+  @statement_with_premium(0).without_premium()
 }
 
 // The same, where a borrower pays `premium` percent more for what it borrows, up to list price, and

@@ -429,7 +429,7 @@ fn is_near(nanos: Int, dollars: F64) -> Bool { (F64(nanos) / 1e9 - dollars).abs(
 fn expect_agreement(month: Month, premium: Premium = 0) {
   ledger = month.ledger()
   statement = ledger.statement_with_premium(premium)
-  if premium == 0 { expect ledger.statement() == statement.charges() }
+  if premium == 0 { expect ledger.statement() == statement.without_premium() }
   accounts = ledger.books(premium).accounts
   var bill = 0.0
   for team, costs in month.expected(premium) {

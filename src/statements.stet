@@ -100,8 +100,11 @@ fn round_account(team: Str, account: Account, cost_cents: Int) -> PremiumCharge 
   PremiumCharge { team, charge, premium_earned: Usd.units(-parts[4]) }
 }
 
-// Leaves out `premium_earned`, though each `cost` is still that much lower.
-internal fn PremiumStatement.charges(self) -> Statement {
+// Returns the same figures as a Statement. That has no place for a premium, so none may be earned.
+internal fn PremiumStatement.without_premium(self) -> Statement {
+  proved require every row in @teams { row.premium_earned == 0 }
+  claim if @adds_up() { result.adds_up() }
+
   Statement {
     teams: @teams.map(row => TeamCharge { team: row.team, charge: row.charge }),
     bill: @bill,
@@ -109,19 +112,21 @@ internal fn PremiumStatement.charges(self) -> Statement {
 }
 
 // Returns the sum of the teams' charges.
-pub fn PremiumStatement.total(self) -> Charge { @charges().total() }
+pub fn Statement.total(self) -> Charge { total_of(@teams.map(row => row.charge)) }
+
+// Returns the sum of the teams' charges.
+pub fn PremiumStatement.total(self) -> Charge { total_of(@teams.map(row => row.charge)) }
 
 pub fn PremiumStatement.total_premium_earned(self) -> Usd { @teams.sum(row => row.premium_earned) }
 
-// Returns the sum of the teams' charges.
-pub fn Statement.total(self) -> Charge {
+fn total_of(charges: [Charge]) -> Charge {
   Charge {
-    list_cost: @teams.sum(row => row.charge.list_cost),
-    on_demand: @teams.sum(row => row.charge.on_demand),
-    own: @teams.sum(row => row.charge.own),
-    borrowed: @teams.sum(row => row.charge.borrowed),
-    wasted: @teams.sum(row => row.charge.wasted),
-    cost: @teams.sum(row => row.charge.cost),
-    borrowed_savings: @teams.sum(row => row.charge.borrowed_savings),
+    list_cost: charges.sum(charge => charge.list_cost),
+    on_demand: charges.sum(charge => charge.on_demand),
+    own: charges.sum(charge => charge.own),
+    borrowed: charges.sum(charge => charge.borrowed),
+    wasted: charges.sum(charge => charge.wasted),
+    cost: charges.sum(charge => charge.cost),
+    borrowed_savings: charges.sum(charge => charge.borrowed_savings),
   }
 }
