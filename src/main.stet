@@ -76,11 +76,11 @@ fn main() -> u8 {
   for warning in warnings { Log.line("discounts: {system.unquoted_line("{warning}")}") }
 
   statement = ledger.statement_with_premium(options.premium else 0)
-  has_premium = options.premium is not none
+  columns = report.columns(has_premium: options.premium is not none)
   output = if options.csv {
-    report.as_csv(statement, has_premium)
+    report.as_csv(statement, columns)
   } else {
-    report.as_table(statement, has_premium)
+    report.as_table(statement, columns)
   }
 
   io.with_stdout(print => print(output)) catch e {
