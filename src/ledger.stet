@@ -24,11 +24,11 @@ import ./statements { PremiumStatement, Statement }
 
 pub type Ledger {
   period: Period,
-  prices: PriceList,
-  cards: RateCards,
+  internal readonly prices: PriceList,
+  internal readonly cards: RateCards,
   teams: Numbering<Text> = Numbering.new(),
   commitment_ids: Set<Text> = Set(),
-  holdings: List<Holding> = [],
+  internal readonly holdings: List<Holding> = [],
   hours: Map<Hour, HourOfUsage> = Map(),
   totals: Totals = Totals.new(),
 }
@@ -164,27 +164,6 @@ pub fn Ledger.add_usage(edit self, usage: Usage) fails Problem {
   }
 
   prove every other: Text { other == usage.team or @teams.find(other) != team }
-}
-
-// Returns the cards that a commitment in force names, but that can cover nothing, in name order.
-internal fn Ledger.unpriced_cards(self) -> List<Text> {
-  claim every name: Text {
-    result.has(name)
-      == (@cards.find(name) is some(number)
-        and @holdings.any(holding => holding.reach == :card(number))
-        and @cards.is_unpriced(name, @prices))
-  }
-
-  var in_force = Set<Size>()
-  for at, holding in @holdings {
-    invariant every number: Size {
-      in_force.has(number) == @holdings[..at].any(done => done.reach == :card(number))
-    }
-
-    if holding.reach is :card(number) { _ = in_force.add(number) }
-  }
-
-  @cards.unpriced_among(in_force, @prices)
 }
 
 // Applies the commitments to the usage, an hour at a time. Teams are listed by name.

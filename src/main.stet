@@ -10,7 +10,7 @@ import ./ledger { Ledger }
 import ./prices { PriceList }
 import ./report
 import ./rows { CommitmentRow, PriceRow, RateRow, UsageRow }
-import ./warnings { Warning }
+import ./warnings { UsageHours, Warnings }
 
 // Applies a company's prepaid commitments to its teams' hourly usage, and prints each team's cost.
 data Options {
@@ -28,44 +28,42 @@ Options is cli.Cli {
   from as "--from HOUR", to as "--to HOUR", premium as "--premium PERCENT"
 }
 
-fn read_ledger(options: Options, edit warnings: List<Warning>) -> Ledger {
+fn read_ledger(options: Options, edit warnings: Warnings) -> Ledger {
   var prices = PriceList.new()
-  for_each_row(options.prices.path(), edit warnings, (row: PriceRow) => prices.add(row.price()))
+  warnings.check_file(
+    for_each_row(options.prices.path(), (row: PriceRow) => prices.add(row.price()))
+  )
 
   var cards = RateCards.new()
   if options.rates is some(file) {
-    for_each_row(file.path(), edit warnings, (row: RateRow) => cards.add(row.rate()))
+    warnings.check_file(for_each_row(file.path(), (row: RateRow) => cards.add(row.rate())))
   }
 
   period = Period { start: options.from, end: options.to }
   var ledger = Ledger.new(period, prices, cards)
-  for_each_row(
-    options.commitments.path(),
-    edit warnings,
-    (row: CommitmentRow) => ledger.add_purchase(row.purchase()),
-    optional: ["rate_card"],
+  warnings.check_file(
+    for_each_row(
+      options.commitments.path(),
+      (row: CommitmentRow) => ledger.add_purchase(row.purchase()),
+      optional: ["rate_card"],
+    )
   )
 
-  for name in ledger.unpriced_cards() { warnings.push(:unpriced_card(name)) }
+  warnings.check_cards(ledger)
 
-  // The ledger can't say which hours had rows, since it keeps none that cost nothing.
-  var hours_seen = Set<Int>(), left_out = 0
-  for_each_row(options.usage.path(), edit warnings, (row: UsageRow) => {
-    _ = hours_seen.add(row.hour.number)
-    if period.has(row.hour) { ledger.add_usage(row.usage()) } else { left_out += 1 }
-  })
+  var hours = UsageHours.new(period)
+  warnings.check_file(for_each_row(options.usage.path(), (row: UsageRow) => {
+    hours.add_row(row.hour)
+    if period.has(row.hour) { ledger.add_usage(row.usage()) }
+  }))
 
-  if left_out > 0 { warnings.push(:rows_outside_period(left_out)) }
-  if period.hours_missing_from(hours_seen) is some(hours) {
-    warnings.push(:hours_without_rows(hours))
-  }
-
+  warnings.check_hours(hours)
   ledger
 }
 
 fn main() -> u8 {
   options = cli.read<Options>("discounts", reject_repeats: true) catch e { return cli.report(e) }
-  var warnings = List<Warning>()
+  var warnings = Warnings.new()
   ledger = read_ledger(options, edit warnings) catch e {
     return match e {
       csv_files.BadLine(bad) => io.report(1, "discounts: {system.unquoted_line("{bad}")}")
@@ -73,7 +71,7 @@ fn main() -> u8 {
     }
   }
 
-  for warning in warnings { Log.line("discounts: {system.unquoted_line("{warning}")}") }
+  for warning in warnings.found { Log.line("discounts: {system.unquoted_line("{warning}")}") }
 
   statement = ledger.statement_with_premium(options.premium else 0)
   columns = report.columns(has_premium: options.premium is not none)
