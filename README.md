@@ -239,7 +239,7 @@ any premium, is only tested.
   size limit, and the reason that's given for a refusal.
 - The amounts within the limits above: the proportions, which usage a flat commitment goes to first,
   that a reservation covers all the usage that it's worth, and the rate that usage pays without a
-  card. Parts of that arithmetic are proved (`Demand.wanted`, `Demand.worth` and src/rates.stet), but
+  card. Parts of that arithmetic are proved (`Demand.wanted`, `Demand.worth` and src/trades.stet), but
   not how they're put together.
 - That a borrower pays the given percentage as its premium, that this stops at list price for each
   commitment by itself, and that it goes to the team that lent that commitment.

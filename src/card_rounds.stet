@@ -102,7 +102,7 @@ fn find_tiers(
 
 // Tiers go in the order of these. Only those of different teams tie, and they don't compete.
 fn Tier.priority(self, cards: [Card]) -> (Int, Int, Int) {
-  (cards[@card].rows, -@discount.units, cards[@card].rank)
+  (cards[@card].row_count, -@discount.units, cards[@card].rank)
 }
 
 // Covers the tiers in turn, and returns how much was drawn from each purse.

@@ -12,8 +12,8 @@ pub type RateCards {
 
 // A card as an hour uses it.
 pub data Card {
-  rows: Size,                     // How many it has, with or without a price.
-  rank: Size,                     // The place of its name in alphabetical order.
+  row_count: Size,                // How many rows it has, with or without a price.
+  rank: Size,                     // The place of its name in byte order, so capitals come first.
   discounts: Map<Size, Percent>,  // By the rank of the family and region.
 }
 
@@ -82,14 +82,14 @@ internal spec fn RateCards.is_unpriced(self, card: Text, prices: PriceList) -> B
 // Returns every card, at its number. Rows with no price get no discount, since no usage has them.
 internal fn RateCards.by_number(self, prices: PriceList) -> List<Card> {
   claim result.size == @rows.size and every number, card in result {
-    card.rows == @rows[number].size
+    card.row_count == @rows[number].size
       and card.rank == @names.ranks()[number]
       and are_by_rank(card.discounts, @rows[number], prices, prices.family_ranks())
   }
 
   (ranks, family_ranks) = (@names.ranks(), prices.family_ranks())
   List.filled_by(@rows.size, number => Card {
-    rows: @rows[number].size,
+    row_count: @rows[number].size,
     rank: ranks[number],
     discounts: by_rank(@rows[number], prices, family_ranks),
   })

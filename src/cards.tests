@@ -27,8 +27,8 @@ test "the rows with one name make a card, and those with no price still count" {
   expect cards.find("wide") == 0 and cards.find("narrow") == 1 and cards.find("Wide") is none
   expect cards.deepest_discount(0) == 55
   expect cards.by_number(prices) == [
-    Card { rows: 3, rank: 1, discounts: Map.of_pairs([(1, 20), (2, 50)]) },
-    Card { rows: 1, rank: 0, discounts: Map.of_pairs([(2, 40)]) },
+    Card { row_count: 3, rank: 1, discounts: Map.of_pairs([(1, 20), (2, 50)]) },
+    Card { row_count: 1, rank: 0, discounts: Map.of_pairs([(2, 40)]) },
   ]
 }
 

@@ -43,7 +43,9 @@ pub type Problem =
   | outside_period
   | too_large
 
-// These aren't cases of Problem, which programs may match on in full too.
+// Why a rate, or a commitment with a card, may be refused. Programs that use the library may match
+// on every case of Problem, and would stop compiling if it gained one, so these have their own
+// type.
 pub type CardProblem = repeated_rate(Rate) | no_card(name: Text)
 
 pub Machine is Shown {

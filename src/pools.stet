@@ -1,6 +1,6 @@
 // Shares some commitments among some usage, with every member taking part in proportion.
 import ./coverage { Demand, Kind, MeasuredKind, Route, Source, Supply }
-import ./rates { Lot, trade, trade_balances }
+import ./trades { Lot, trade, trade_balances }
 import ./shares { Nanos, split }
 
 // Every commitment and all the usage of one hour.
@@ -50,7 +50,7 @@ pub spec fn demands_follow(now: [Demand], before: [Demand], kind: Kind, source: 
 }
 
 // True if the pool's supplies are used up, or its demands are all covered.
-pub spec fn Market.is_settled(self, pool: Pool) -> Bool {
+pub spec fn Market.has_run_out(self, pool: Pool) -> Bool {
   (every at in pool.supplies { at < @supplies.size and @supplies[at].spare() == 0 })
     or every at in pool.demands { at < @demands.size and @demands[at].uncovered() == 0 }
 }
@@ -72,7 +72,7 @@ pub fn Market.share(edit self, pool: Pool, wants: [Nanos]) {
   proved require @allows(pool)
   claim @has_same_excess(old self)
   claim @imbalance() == (old self).imbalance() and @follows(old self, pool.kind, pool.source)
-  claim if wants == (old self).wants(pool) { @is_settled(pool) }
+  claim if wants == (old self).wants(pool) { @has_run_out(pool) }
 
   spares = @spares(pool)
   matched = min(spares.sum(), wants.sum())
@@ -108,11 +108,11 @@ pub fn Market.share(edit self, pool: Pool, wants: [Nanos]) {
 }
 
 // Shares until one side of the pool runs out.
-pub fn Market.settle(edit self, pool: Pool) {
+pub fn Market.share_all(edit self, pool: Pool) {
   proved require @allows(pool)
   claim @has_same_excess(old self)
   claim @imbalance() == (old self).imbalance() and @follows(old self, pool.kind, pool.source)
-  claim @is_settled(pool)
+  claim @has_run_out(pool)
 
   @share(pool, @wants(pool))
 }

@@ -12,7 +12,7 @@ fn lend(commitments: [(Nanos, Nanos)], list_costs: [Nanos]) -> Market {
     demands: List.filled_by(list_costs.size, at => at),
   }
 
-  market.settle(pool)
+  market.share_all(pool)
   market
 }
 

@@ -3,7 +3,7 @@
 import ./coverage { Loan, Reach, full_price }
 import ./inputs { Premium }
 import ./pools { Market }
-import ./rates { Lot, trade }
+import ./trades { Lot, trade }
 import ./shares { Nanos, split }
 
 // The premium that each of a Market's demands paid, and that each of its supplies earned.

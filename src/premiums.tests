@@ -25,7 +25,7 @@ fn charged(
 ) -> (List<Nanos>, List<Nanos>) {
   discounts: List<(Size, Percent)> = [(0, 50), (1, 5)]
   var market = Market { supplies, demands }
-  rounds.apply(edit market, [Card { rows: 2, rank: 0, discounts: Map.of_pairs(discounts) }])
+  rounds.apply(edit market, [Card { row_count: 2, rank: 0, discounts: Map.of_pairs(discounts) }])
   Premiums { paid, earned } = Premiums.of(market, premium)
   (paid, earned)
 }

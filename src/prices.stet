@@ -72,7 +72,8 @@ internal fn PriceList.load(self, machine: Machine, quantity: Amount) -> Load fai
   Load { family: entry.family, units: units.units, list_cost: list_cost.units }
 }
 
-// Returns the place of each family number in alphabetical order.
+// Returns the place of each family number, when they're sorted by region and then by family. Names
+// go in byte order, so capitals come first.
 internal fn PriceList.family_ranks(self) -> List<Size> {
   claim result.size == @families.size()
   claim every j in 0..result.size {

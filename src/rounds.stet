@@ -42,8 +42,8 @@ pub fn apply(edit market: Market, cards: [Card]) {
   proof stage_keeps_order(lent_reserved, lent_carded, market, cards, :borrowed)
   proof stage_leaves_nothing(lent_reserved, lent_carded, market, cards, :borrowed)
 
-  prove is_later(lent_reserved, own_spent, :own)
-  prove is_later(lent_carded, own_spent, :own)
+  prove is_later_without_draws_or_flat(lent_reserved, own_spent, :own)
+  prove is_later_without_draws_or_flat(lent_carded, own_spent, :own)
   proof order_lasts(market, own_spent, cards, :own)
   prove rules.stays_on_route(market)
   prove rules.own_comes_first(market, cards)
@@ -70,7 +70,7 @@ fn run_round(edit market: Market, kind: MeasuredKind, source: Source) {
   claim market.has_same_excess(old market)
   claim is_done(market, kind, source)
 
-  for _, pool in find_pools(market, kind, source) { market.settle(pool) }
+  for _, pool in find_pools(market, kind, source) { market.share_all(pool) }
 }
 
 // Puts each team's flat spend commitments first to the usage that no spare reservation would reach.

@@ -66,8 +66,8 @@ test "a spend commitment goes first where no spare reservation reaches" {
 
 fn on_card(team: Size, card: Size, fee: Nanos) -> Supply { Supply.new(team, :card(card), fee, fee) }
 
-fn card(rows: Size, rank: Size, discounts: List<(Size, Percent)>) -> Card {
-  Card { rows, rank, discounts: Map.of_pairs(discounts) }
+fn card(row_count: Size, rank: Size, discounts: List<(Size, Percent)>) -> Card {
+  Card { row_count, rank, discounts: Map.of_pairs(discounts) }
 }
 
 fn Market.spares_left(self) -> List<Int> { @supplies.map(supply => supply.spare()) }

@@ -178,7 +178,7 @@ pub spec fn goes_before(
 ) -> Bool {
   a = cards.get(card) else return false
   b = cards.get(other) else return false
-  if a.rows != b.rows { return a.rows < b.rows }
+  if a.row_count != b.row_count { return a.row_count < b.row_count }
   if discount != other_discount { return discount > other_discount }
   a.rank < b.rank
 }

@@ -8,8 +8,9 @@ spec fn has_taken_nothing_wider(market: Market, source: Source) -> Bool {
   }
 }
 
-// True if this is `before`, after any sharing that drew nothing on this source's cards.
-spec fn has_same_draws(market: Market, before: Market, source: Source) -> Bool {
+// True if this is `before` after any more sharing, none of which drew on this source's cards. It
+// has the same commitments and usage, and none of them has more spare or uncovered than it had.
+spec fn is_later_without_draws(market: Market, before: Market, source: Source) -> Bool {
   market.supplies.size == before.supplies.size
     and market.demands.size == before.demands.size
     and (every at, supply in market.supplies {
@@ -30,8 +31,8 @@ spec fn has_same_draws(market: Market, before: Market, source: Source) -> Bool {
 }
 
 // The same, if it took nothing from that source's flat commitments either.
-spec fn is_later(market: Market, before: Market, source: Source) -> Bool {
-  has_same_draws(market, before, source) and every at, demand in market.demands {
+spec fn is_later_without_draws_or_flat(market: Market, before: Market, source: Source) -> Bool {
+  is_later_without_draws(market, before, source) and every at, demand in market.demands {
     demand.taken(:flat, source) == before.demands[at].taken(:flat, source)
   }
 }
@@ -83,7 +84,8 @@ proof fn stage_leaves_nothing(
 }
 
 proof fn card_rules_last(market: Market, before: Market, cards: [Card], source: Source) {
-  require rules.keeps_card_rules(before, cards, source), has_same_draws(market, before, source)
+  require rules.keeps_card_rules(before, cards, source),
+    is_later_without_draws(market, before, source)
   claim rules.keeps_card_rules(market, cards, source)
 }
 
@@ -91,7 +93,7 @@ proof fn card_rules_last(market: Market, before: Market, cards: [Card], source: 
 proof fn order_lasts(market: Market, before: Market, cards: [Card], source: Source) {
   require rules.narrowest_comes_first(before, cards, source),
     rules.keeps_card_rules(before, cards, source)
-  require is_later(market, before, source)
+  require is_later_without_draws_or_flat(market, before, source)
   claim rules.narrowest_comes_first(market, cards, source)
   claim rules.keeps_card_rules(market, cards, source)
 
