@@ -68,14 +68,12 @@ pub fn Ledger.add_card_commitment(edit self, commitment: CardCommitment)
   @add_purchase(:on_card(commitment))
 }
 
-// Adds a commitment of either sort.
-internal fn Ledger.add_purchase(edit self, purchase: Purchase) fails Problem | CardProblem {
+// Adds a commitment of either sort. It's inline, so that going through a Purchase costs no time.
+internal inline fn Ledger.add_purchase(edit self, purchase: Purchase) fails Problem | CardProblem {
   claim if fails { identical(self, old self) } else { @has_added(purchase, old self) }
 
-  (id, team, term, hourly_fee) = match purchase {
-    :plain(bought) => (bought.id, bought.team, bought.term, bought.hourly_fee.units)
-    :on_card(bought) => (bought.id, bought.team, bought.term, bought.hourly_fee.units)
-  }
+  :plain(Commitment { id, team, term, hourly_fee, .. })
+    | :on_card(CardCommitment { id, team, term, hourly_fee, .. }) = purchase
 
   proof nothing_is_unnumbered(self)
   if @commitment_ids.has(id) { fail Problem.repeated_commitment(id) }
@@ -84,7 +82,7 @@ internal fn Ledger.add_purchase(edit self, purchase: Purchase) fails Problem | C
   hours = term.hours_shared_with(@period)
   if hours > 0 {
     Allowance { reach, capacity, most_covered } = Allowance.of(purchase, @prices, @cards)
-    fees = size_limit.product(hourly_fee, hours)
+    fees = size_limit.product(hourly_fee.units, hours)
     @totals = @totals.with_commitment(fees, most_covered)
     @holdings.push(Holding {
       id,
@@ -92,7 +90,7 @@ internal fn Ledger.add_purchase(edit self, purchase: Purchase) fails Problem | C
       term,
       reach,
       capacity,
-      hourly_fee,
+      hourly_fee: hourly_fee.units,
       fees,
     })
   }
